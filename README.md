@@ -1,0 +1,2 @@
+# switchscan
+Lets someone operate any set of controls with one or two switches.
