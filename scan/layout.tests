@@ -1,0 +1,42 @@
+import ./controls { Rect }
+import ./helpers { at, grid, outline }
+
+fn by_rows(controls: [Control]) -> Text { outline(arrange(controls, :rows)) }
+
+test "controls are scanned in reading order, however they were listed" {
+  controls = grid("abc/def").reversed()
+  expect outline(arrange(controls, :linear)) == "(a b c d e f)"
+  expect by_rows(controls) == "((a b c) (d e f))"
+}
+
+test "there's no group of one" {
+  expect by_rows(grid("ab/c/de")) == "((a b) c (d e))"
+  expect by_rows(grid("abc")) == "(a b c)"
+  expect by_rows(grid("a")) == "a"
+}
+
+test "a row may be uneven, and may overlap the next" {
+  controls = [at("a", 0, 3), at("b", 10, 0), at("c", 20, 5), at("d", 0, 9), at("e", 10, 9)]
+  expect by_rows(controls) == "((a b c) (d e))"
+}
+
+test "a tall control doesn't join the rows beside it" {
+  expect by_rows([at("tall", -10, 0, height: 100)] + grid("ab/cd")) == "((tall a b) (c d))"
+}
+
+test "controls may be points, and those in the same place keep their order" {
+  points = [at("b", 0, 0, 0, 0), at("a", 0, 0, 0, 0), at("c", 0, 1, 0, 0)]
+  expect by_rows(points) == "((b a) c)"
+}
+
+test "controls may be as far apart as an Int allows" {
+  (low, high) = (Int.min_value(), Int.max_value())
+  expect by_rows([at("c", high, high), at("b", low, high), at("a", 0, low)]) == "(a (b c))"
+}
+
+test "a layout has each control once" (first: Rect, others: List<Rect>) {
+  places = [first] + others
+  controls = List.filled_by(places.size, i => Control { id: "{i}", bounds: places[i] })
+  arranged = arrange(controls, each(Layout.linear, Layout.rows))
+  expect arranged.ids().sorted() == controls.map(control => control.id).sorted()
+}
