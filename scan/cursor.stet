@@ -1,0 +1,53 @@
+// Where a scan is among the groups, and how it moves. Nothing here knows about time or switches.
+import ./tree { Group, Item }
+
+pub type Passes = Int where it >= 1
+
+pub data Cursor {
+  group: Frozen<Group>,
+  at: Size,
+  // Each pass over the group begins at this item, and wraps around to the one before it.
+  first: Size,
+  passes_done: Size,
+  // Where the scan resumes when it leaves this group. The outermost group has none.
+  outer: Frozen<Cursor>?,
+} where at < group.items.size and first < group.items.size
+
+// Begins a scan of everything in an item.
+pub fn Cursor.new(whole: Item) -> Cursor {
+  group = match whole {
+    :group(group) => group
+    :control(_) => Frozen.of(Group { items: [whole] })
+  }
+
+  Cursor { group, at: 0, first: 0, passes_done: 0, outer: none }
+}
+
+pub fn Cursor.item(self) -> read Item { @group.items[@at] }
+
+// Whether the highlight has just jumped here, and so the person needs time to find it.
+pub fn Cursor.is_at_first_item(self) -> Bool { @at == 0 or (@at == @first and @passes_done == 0) }
+
+// Goes into the highlighted group, or returns none if the highlight is on a control.
+pub fn Cursor.enter(self) -> Cursor? {
+  :group(group) = @item() else return none
+
+  // Someone who backs out picked the wrong group, so they get all their passes again.
+  resume = Cursor { ..self, first: @at, passes_done: 0 }
+  Cursor { group, at: 0, first: 0, passes_done: 0, outer: Frozen.of(resume) }
+}
+
+// Backs out of this group, which is then highlighted as a whole. Returns none if that ends the
+// scan.
+pub fn Cursor.leave(self) -> Cursor? {
+  outer = try @outer
+  outer.value
+}
+
+// Moves to the next item, or backs out after the last pass.
+pub fn Cursor.next(self, passes: Passes) -> Cursor? {
+  at = if @at + 1 < @group.items.size { @at + 1 } else { 0 }
+  if at != @first { return Cursor { ..self, at } }
+  if @passes_done + 1 >= passes { return @leave() }
+  Cursor { ..self, at, passes_done: @passes_done + 1 }
+}
