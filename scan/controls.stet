@@ -4,3 +4,18 @@
 pub data Rect { x: Int, y: Int, width: Size, height: Size }
 
 pub data Control { id: Text, bounds: Rect, uses: Size = 0, is_enabled: Bool = true }
+
+// Two controls have the same id, so an activation couldn't say which was meant.
+pub data DuplicateId { id: Text }
+
+DuplicateId is Shown {
+  fn text(self) -> Text { "two controls have the id {@id}" }
+}
+
+pub fn check_ids(controls: [Control]) fails DuplicateId {
+  var seen = Set<Text>()
+  for control in controls {
+    if seen.has(control.id) { fail DuplicateId { id: control.id } }
+    seen.add(control.id)
+  }
+}

@@ -24,3 +24,6 @@ pub fn outline(item: Item) -> Text {
     :group(group) => "({group.items.map(inner => outline(inner)).join(" ")})"
   }
 }
+
+// The time that's this long after a test began.
+pub fn ms(n: Int) -> MonotonicTime { MonotonicTime.distant_past() + 24h + Duration.from_ms(n) }
