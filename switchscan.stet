@@ -45,8 +45,13 @@ pub type Scanner {
   // Where the highlight is, and when it got there. Between scans there's no cursor.
   cursor: Cursor? = none,
   since: MonotonicTime = MonotonicTime.distant_past(),
+  // The item that the timer just moved on from. It may be in a group, or a scan, that has ended.
+  left: Turn? = none,
 }
   claim @settings.problem() is none
+
+// A past position of the highlight, and the time from which presses were for it.
+type Turn { cursor: Cursor, from: MonotonicTime }
 
 // Makes a scanner that rests until a press, or a call of `start`.
 pub fn Scanner.new(all: [Control], take chosen: Settings = Settings {}) -> Scanner
@@ -69,7 +74,7 @@ pub fn Scanner.start(edit self, now: MonotonicTime) -> Outcome {
 
 // Ends the scan, and activates nothing.
 pub fn Scanner.stop(edit self) -> Outcome {
-  @cursor = none
+  @move_to(none, @since)
   @outcome()
 }
 
@@ -77,7 +82,9 @@ pub fn Scanner.stop(edit self) -> Outcome {
 // step, and the next item gets its full time, since nobody can choose what they haven't seen.
 pub fn Scanner.tick(edit self, now: MonotonicTime) -> Outcome {
   if @cursor is some(cursor) and @deadline() is some(deadline) and now >= deadline {
+    left = Turn { cursor, from: @grace_end() }
     @move_to(cursor.next(@settings.passes), now)
+    @left = left
   }
 
   @outcome()
@@ -86,9 +93,11 @@ pub fn Scanner.tick(edit self, now: MonotonicTime) -> Outcome {
 // Handles a press that was made at `now`. It goes into a group, or activates a control and ends
 // the scan. Between scans, it starts one.
 pub fn Scanner.press(edit self, now: MonotonicTime) -> Outcome {
-  cursor = @cursor else return @start(now)
+  cursor = @aimed_at(now) else return if @is_scanning() { @outcome() } else { @start(now) }
   activated = if cursor.item() is :control(control) { some(control.id) } else { none }
-  @move_to(cursor.enter(), now)
+
+  // A press may have waited in a queue, and that time mustn't come out of the next item's.
+  @move_to(cursor.enter(), max(now, @since))
   Outcome { ..@outcome(), activated }
 }
 
@@ -108,9 +117,22 @@ pub fn Scanner.deadline(self) -> MonotonicTime? {
   @since + timing.dwell + if cursor.is_at_first_item() { timing.first_pause } else { 0s }
 }
 
+// The item that a press at this time is for. There's none between scans, or if the press is so old
+// that its item has been forgotten.
+fn Scanner.aimed_at(self, time: MonotonicTime) -> Cursor? {
+  if time >= @grace_end() { return @cursor }
+  left = try @left
+  if time >= left.from { left.cursor } else { none }
+}
+
+fn Scanner.grace_end(self) -> MonotonicTime {
+  if @left is none { @since } else { @since + @settings.timing.grace }
+}
+
 fn Scanner.move_to(edit self, take cursor: Cursor?, now: MonotonicTime) {
   @cursor = cursor
   @since = now
+  @left = none
 }
 
 fn Scanner.outcome(self) -> Outcome {

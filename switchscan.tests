@@ -75,5 +75,77 @@ test "bad settings and repeated ids are refused" {
   expect Scanner([], Settings { passes: 0 }) fails :passes
   expect Scanner([], Settings { timing: Timing { dwell: 0s } }) fails :dwell
   expect Scanner([], Settings { timing: Timing { first_pause: -1ms } }) fails :first_pause
+  expect Scanner([], Settings { timing: Timing { grace: each(-1ms, 1s) } }) fails :grace
   expect Scanner(grid("ab/ca")) fails DuplicateId { id: "a" }
+}
+
+// Lets this many deadlines pass, and returns the time of the last.
+fn Scanner.wait(edit self, turns: Int) -> MonotonicTime {
+  var now = @since
+  for _ in 0..turns {
+    now = @deadline() else panic("the scan ended early")
+    _ = @tick(now)
+  }
+
+  now
+}
+
+test "a press within the grace period is for the item just left" {
+  (late, expected) = each((0us, "a"), (150ms - 1us, "a"), (150ms, "b"))
+  var scanner = started("abc")
+  moved = scanner.wait(1)
+  expect scanner.press(moved + late).activated == expected
+}
+
+test "with no grace, a press is for the item that's lit" {
+  var scanner = started("abc", Settings { timing: Timing { grace: 0s } })
+  moved = scanner.wait(1)
+  expect scanner.press(moved).activated == "b"
+}
+
+test "a late press enters the row just left, and the next press isn't counted as late" {
+  var scanner = started("ab/cd")
+  moved = scanner.wait(1)
+  expect scanner.press(moved + 50ms).lit() == "a"
+  expect scanner.press(moved + 60ms).activated == "a"
+}
+
+test "the grace period outlasts backing out of a group" {
+  var scanner = started("ab/cd", Settings { passes: 1 })
+  _ = scanner.press(ms(500))
+  moved = scanner.wait(2)
+  expect scanner.highlight() == :group(["a", "b"])
+  expect scanner.press(moved + 100ms).activated == "b"
+}
+
+test "the grace period outlasts the scan, and activates only once" {
+  var scanner = started("ab", Settings { passes: 1 })
+  moved = scanner.wait(2)
+  expect not scanner.is_scanning()
+  expect scanner.press(moved + 100ms).activated == "b"
+  expect scanner.press(moved + 110ms).activated is none
+}
+
+test "stopping ends the grace period" {
+  var scanner = started("ab")
+  moved = scanner.wait(1)
+  _ = scanner.stop()
+  expect scanner.press(moved + 50ms).activated is none
+}
+
+test "a press that waited in a queue is for the item that was lit when it was made" {
+  var scanner = started("ab/cd")
+  expect scanner.wait(1) == ms(1500)
+  expect scanner.press(ms(700))
+    == Outcome { highlight: :control("a"), activated: none, deadline: ms(3000) }
+
+  // This one was made before anyone could have seen "a".
+  expect scanner.press(ms(800)).activated is none
+}
+
+test "a press for an item that's been forgotten is ignored" {
+  var scanner = started("abc")
+  expect scanner.wait(2) == ms(2500)
+  expect scanner.press(ms(each(1000, 1649)))
+    == Outcome { highlight: :control("c"), activated: none, deadline: ms(3500) }
 }

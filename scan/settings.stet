@@ -13,9 +13,11 @@ pub data Timing {
   dwell: Duration = 1s,
   // How much longer a first item is.
   first_pause: Duration = 500ms,
+  // For this long after the highlight moves on, a press is still for the item that it left.
+  grace: Duration = 150ms,
 }
 
-pub type BadSetting = passes | dwell | first_pause
+pub type BadSetting = passes | dwell | first_pause | grace
 
 BadSetting is Shown {
   fn text(self) -> Text {
@@ -23,6 +25,7 @@ BadSetting is Shown {
       :passes => "passes has to be at least 1"
       :dwell => "dwell has to be more than 0s"
       :first_pause => "first_pause can't be negative"
+      :grace => "grace has to be at least 0s, and less than dwell"
     }
   }
 }
@@ -31,5 +34,8 @@ pub fn Settings.problem(self) -> BadSetting? {
   if @passes < 1 { return :passes }
   if @timing.dwell <= 0s { return :dwell }
   if @timing.first_pause < 0s { return :first_pause }
+
+  // With a longer grace, an item couldn't be chosen at any time while it was lit.
+  if not (0s <= @timing.grace < @timing.dwell) { return :grace }
   none
 }
