@@ -19,6 +19,12 @@ pub type Settings = settings.Settings
 pub type Timing = settings.Timing
 pub type BadSetting = settings.BadSetting
 
+// What a switch does. Everyone needs `select`, and without a timer they need `next` too.
+pub type Switch =
+  | select  // Goes into the highlighted group, or activates the control and ends the scan.
+  | next    // Moves the highlight on.
+  | back    // Leaves the group at once, or ends the scan if it's in the outermost one.
+
 // The ids of the controls to light up.
 pub type Highlight = nothing | control(Text) | group(List<Text>)
 
@@ -90,14 +96,26 @@ pub fn Scanner.tick(edit self, now: MonotonicTime) -> Outcome {
   @outcome()
 }
 
-// Handles a press that was made at `now`. It goes into a group, or activates a control and ends
-// the scan. Between scans, it starts one.
-pub fn Scanner.press(edit self, now: MonotonicTime) -> Outcome {
-  cursor = @aimed_at(now) else return if @is_scanning() { @outcome() } else { @start(now) }
-  activated = if cursor.item() is :control(control) { some(control.id) } else { none }
+// Handles a press that was made at `now`. Between scans, any switch but `back` starts one.
+pub fn Scanner.press(edit self, now: MonotonicTime, switch: Switch = :select) -> Outcome {
+  cursor = @aimed_at(now) else {
+    return if @is_scanning() or switch is :back { @outcome() } else { @start(now) }
+  }
+
+  activated = if switch is :select and cursor.item() is :control(control) {
+    some(control.id)
+  } else {
+    none
+  }
+
+  destination = match switch {
+    :select => cursor.enter()
+    :next => cursor.next(@settings.passes)
+    :back => cursor.leave()
+  }
 
   // A press may have waited in a queue, and that time mustn't come out of the next item's.
-  @move_to(cursor.enter(), max(now, @since))
+  @move_to(destination, max(now, @since))
   Outcome { ..@outcome(), activated }
 }
 
@@ -113,7 +131,7 @@ pub fn Scanner.highlight(self) -> Highlight {
 
 pub fn Scanner.deadline(self) -> MonotonicTime? {
   cursor = try @cursor
-  timing = @settings.timing
+  timing = try @settings.timing
   @since + timing.dwell + if cursor.is_at_first_item() { timing.first_pause } else { 0s }
 }
 
@@ -126,7 +144,11 @@ fn Scanner.aimed_at(self, time: MonotonicTime) -> Cursor? {
 }
 
 fn Scanner.grace_end(self) -> MonotonicTime {
-  if @left is none { @since } else { @since + @settings.timing.grace }
+  if @left is not none and @settings.timing is some(timing) {
+    @since + timing.grace
+  } else {
+    @since
+  }
 }
 
 fn Scanner.move_to(edit self, take cursor: Cursor?, now: MonotonicTime) {

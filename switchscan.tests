@@ -149,3 +149,38 @@ test "a press for an item that's been forgotten is ignored" {
   expect scanner.press(ms(each(1000, 1649)))
     == Outcome { highlight: :control("c"), activated: none, deadline: ms(3500) }
 }
+
+test "two switches need no timer, and have no grace period" {
+  var scanner = Scanner(grid("ab/cd"), Settings { timing: none })
+  expect scanner.press(ms(0), :next)
+    == Outcome { highlight: :group(["a", "b"]), activated: none, deadline: none }
+  expect scanner.tick(ms(60_000)).lit() == "ab"
+  switches: List<Switch> = [:next, :select, :next]
+  expect switches.map(switch => scanner.press(ms(60_000), switch).lit()) == ["cd", "c", "d"]
+  expect scanner.press(ms(60_000)).activated == "d"
+}
+
+test "stepping past the last pass backs out of a group" {
+  var scanner = started("ab/cd", Settings { timing: none, passes: 1 })
+  switches: List<Switch> = [:select, :next, :next, :next, :next]
+  expect switches.map(switch => scanner.press(ms(0), switch).lit()) == ["a", "b", "ab", "cd", ""]
+}
+
+test "a second switch can hurry the timer" {
+  var scanner = started("abc")
+  expect scanner.press(ms(200), :next).deadline == ms(1200)
+  expect scanner.press(ms(210)).activated == "b"
+}
+
+test "the back switch leaves a group, then ends the scan, and doesn't start one" {
+  var scanner = started("ab/cd")
+  switches: List<Switch> = [:select, :back, :back, :back]
+  expect switches.map(switch => scanner.press(ms(0), switch).lit()) == ["a", "ab", "", ""]
+}
+
+test "a late press of the back switch doesn't leave two groups" {
+  var scanner = started("ab/cd", Settings { passes: 1 })
+  _ = scanner.press(ms(500))
+  moved = scanner.wait(2)
+  expect scanner.press(moved + 100ms, :back).lit() == "ab"
+}

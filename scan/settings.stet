@@ -3,7 +3,8 @@ import ./layout { Layout }
 
 pub data Settings {
   layout: Layout = :rows,
-  timing: Timing = Timing {},
+  // With none, the highlight moves only when a second switch steps it.
+  timing: Timing? = Timing {},
   // How many times the highlight goes through a group before it backs out.
   passes: Int = 2,
 }
@@ -32,10 +33,11 @@ BadSetting is Shown {
 
 pub fn Settings.problem(self) -> BadSetting? {
   if @passes < 1 { return :passes }
-  if @timing.dwell <= 0s { return :dwell }
-  if @timing.first_pause < 0s { return :first_pause }
+  timing = try @timing
+  if timing.dwell <= 0s { return :dwell }
+  if timing.first_pause < 0s { return :first_pause }
 
   // With a longer grace, an item couldn't be chosen at any time while it was lit.
-  if not (0s <= @timing.grace < @timing.dwell) { return :grace }
+  if not (0s <= timing.grace < timing.dwell) { return :grace }
   none
 }
