@@ -72,6 +72,7 @@ test "with nothing enabled, there's nothing to scan" {
 }
 
 test "bad settings and repeated ids are refused" {
+  expect Scanner([], Settings { layout: :groups(1) }) fails :group_size
   expect Scanner([], Settings { passes: 0 }) fails :passes
   expect Scanner([], Settings { timing: Timing { dwell: 0s } }) fails :dwell
   expect Scanner([], Settings { timing: Timing { first_pause: -1ms } }) fails :first_pause

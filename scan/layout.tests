@@ -37,6 +37,28 @@ test "controls may be as far apart as an Int allows" {
 test "a layout has each control once" (first: Rect, others: List<Rect>) {
   places = [first] + others
   controls = List.filled_by(places.size, i => Control { id: "{i}", bounds: places[i] })
-  arranged = arrange(controls, each(Layout.linear, Layout.rows))
+  arranged = arrange(controls, each(Layout.linear, Layout.rows, Layout.groups(2), Layout.groups(5)))
   expect arranged.ids().sorted() == controls.map(control => control.id).sorted()
+}
+
+test "groups are compact patches of the screen" {
+  expect outline(arrange(grid("abcd/efgh"), :groups(2))) == "(((a b) (e f)) ((c d) (g h)))"
+  expect outline(arrange(grid("abcdef/ghijkl"), :groups(4))) == "((a b g h) (c d i j) (e f k l))"
+  expect outline(arrange(grid("ab/cd"), :groups(each(4, Int.max_value())))) == "(a b c d)"
+}
+
+test "controls in one pile are still split into groups" {
+  pile = ["a", "b", "c", "d", "e"].map(id => at(id, 0, 0))
+  expect outline(arrange(pile, :groups(3))) == "((a b) (c d) e)"
+}
+
+fn has_groups_within(item: Item, most: Int) -> Bool {
+  :group(group) = item else return true
+  2 <= group.items.size <= most and group.items.all(inner => has_groups_within(inner, most))
+}
+
+test "no group is larger than was asked for" (first: Rect, others: List<Rect>) {
+  most = each(2, 3, 4)
+  controls = ([first] + others).map(bounds => Control { id: "", bounds })
+  expect has_groups_within(arrange(controls, :groups(most)), most)
 }

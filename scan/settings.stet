@@ -18,11 +18,12 @@ pub data Timing {
   grace: Duration = 150ms,
 }
 
-pub type BadSetting = passes | dwell | first_pause | grace
+pub type BadSetting = group_size | passes | dwell | first_pause | grace
 
 BadSetting is Shown {
   fn text(self) -> Text {
     match self {
+      :group_size => "a layout of groups has to allow at least 2 at each level"
       :passes => "passes has to be at least 1"
       :dwell => "dwell has to be more than 0s"
       :first_pause => "first_pause can't be negative"
@@ -32,6 +33,7 @@ BadSetting is Shown {
 }
 
 pub fn Settings.problem(self) -> BadSetting? {
+  if @layout is :groups(most) and most < 2 { return :group_size }
   if @passes < 1 { return :passes }
   timing = try @timing
   if timing.dwell <= 0s { return :dwell }
