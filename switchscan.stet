@@ -10,12 +10,14 @@ import ./scan/cursor { Cursor }
 import ./scan/layout
 import ./scan/settings
 import ./scan/tree { Item }
+import ./scan/usage
 
 pub type Control = controls.Control
 pub type Rect = controls.Rect
 pub type DuplicateId = controls.DuplicateId
 pub type Layout = layout.Layout
 pub type Settings = settings.Settings
+pub type Order = settings.Order
 pub type Timing = settings.Timing
 pub type BadSetting = settings.BadSetting
 
@@ -69,7 +71,12 @@ pub fn Scanner.new(all: [Control], take chosen: Settings = Settings {}) -> Scann
 
 fn plan_for(all: [Control], chosen: Settings) -> Item? {
   enabled = all.filter(control => control.is_enabled)
-  if enabled.is_empty() { none } else { layout.arrange(enabled, chosen.layout) }
+  if enabled.is_empty() { return none }
+  whole = layout.arrange(enabled, chosen.layout)
+  match chosen.order {
+    :by_usage => usage.reorder(whole)
+    :by_position => whole
+  }
 }
 
 // Begins a new scan, in place of any that's under way.
@@ -134,6 +141,10 @@ pub fn Scanner.deadline(self) -> MonotonicTime? {
   timing = try @settings.timing
   @since + timing.dwell + if cursor.is_at_first_item() { timing.first_pause } else { 0s }
 }
+
+// How many turns of the highlight a choice takes on average, for comparing layouts. It's none until
+// an enabled control has been used.
+pub fn Scanner.expected_steps(self) -> F64? { usage.expected_steps(try @plan) }
 
 // The item that a press at this time is for. There's none between scans, or if the press is so old
 // that its item has been forgotten.

@@ -1,4 +1,4 @@
-import ./scan/helpers { grid, ms }
+import ./scan/helpers { grid, ms, used }
 
 fn Outcome.lit(self) -> Text {
   match @highlight {
@@ -184,4 +184,11 @@ test "a late press of the back switch doesn't leave two groups" {
   _ = scanner.press(ms(500))
   moved = scanner.wait(2)
   expect scanner.press(moved + 100ms, :back).lit() == "ab"
+}
+
+test "frequent choices come first, unless the person wants a fixed order" {
+  (order, first, steps) = each((Order.by_usage, "dc", 2.25), (Order.by_position, "ab", 3.5))
+  var scanner = Scanner(used(grid("ab/cd"), [1, 0, 0, 3]), Settings { order })
+  expect scanner.start(ms(0)).lit() == first
+  expect scanner.expected_steps() == steps
 }

@@ -17,6 +17,10 @@ pub fn grid(picture: Str) -> List<Control> {
   controls
 }
 
+pub fn used(controls: [Control], counts: [Size]) -> List<Control> {
+  List.filled_by(controls.size, i => Control { ..controls[i], uses: counts[i] })
+}
+
 // Writes an item with each group in parentheses, as in "((a b) c)".
 pub fn outline(item: Item) -> Text {
   match item {

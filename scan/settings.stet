@@ -3,11 +3,15 @@ import ./layout { Layout }
 
 pub data Settings {
   layout: Layout = :rows,
+  order: Order = :by_usage,
   // With none, the highlight moves only when a second switch steps it.
   timing: Timing? = Timing {},
   // How many times the highlight goes through a group before it backs out.
   passes: Int = 2,
 }
+
+// Some people would rather have a longer scan that's always the same.
+pub type Order = by_usage | by_position
 
 pub data Timing {
   // How long each item is highlighted.
