@@ -50,6 +50,8 @@ pub type Scanner {
   settings: Settings,
   // What the next scan goes through, if any control is enabled.
   plan: Item?,
+  // A scan keeps the groups that it began with, so it may hold controls that are no longer here.
+  enabled: Set<Text>,
   // Where the highlight is, and when it got there. Between scans there's no cursor.
   cursor: Cursor? = none,
   since: MonotonicTime = MonotonicTime.distant_past(),
@@ -66,7 +68,17 @@ pub fn Scanner.new(all: [Control], take chosen: Settings = Settings {}) -> Scann
     fails BadSetting | DuplicateId {
   if chosen.problem() is some(problem) { fail problem }
   controls.check_ids(all)
-  Scanner { plan: plan_for(all, chosen), settings: chosen }
+  Scanner { plan: plan_for(all, chosen), enabled: controls.enabled_ids(all), settings: chosen }
+}
+
+// Replaces the controls, or their counts. A scan that's under way keeps its order and its timing,
+// but stops lighting and activating controls that are gone or disabled. For a new screen, call
+// `start` next.
+pub fn Scanner.update(edit self, all: [Control]) -> Outcome fails DuplicateId {
+  controls.check_ids(all)
+  @plan = plan_for(all, @settings)
+  @enabled = controls.enabled_ids(all)
+  @outcome()
 }
 
 fn plan_for(all: [Control], chosen: Settings) -> Item? {
@@ -109,6 +121,7 @@ pub fn Scanner.press(edit self, now: MonotonicTime, switch: Switch = :select) ->
     return if @is_scanning() or switch is :back { @outcome() } else { @start(now) }
   }
 
+  if switch is :select and not @offers(cursor.item()) { return @outcome() }
   activated = if switch is :select and cursor.item() is :control(control) {
     some(control.id)
   } else {
@@ -130,9 +143,11 @@ pub fn Scanner.is_scanning(self) -> Bool { @cursor is not none }
 
 pub fn Scanner.highlight(self) -> Highlight {
   cursor = @cursor else return :nothing
-  match cursor.item() {
+  item = cursor.item()
+  if not @offers(item) { return :nothing }
+  match item {
     :control(control) => :control(control.id)
-    :group(_) => :group(cursor.item().ids())
+    :group(_) => :group(item.ids().filter(id => @enabled.has(id)))
   }
 }
 
@@ -145,6 +160,9 @@ pub fn Scanner.deadline(self) -> MonotonicTime? {
 // How many turns of the highlight a choice takes on average, for comparing layouts. It's none until
 // an enabled control has been used.
 pub fn Scanner.expected_steps(self) -> F64? { usage.expected_steps(try @plan) }
+
+// Whether an item still has a control that's enabled.
+fn Scanner.offers(self, item: Item) -> Bool { item.ids().any(id => @enabled.has(id)) }
 
 // The item that a press at this time is for. There's none between scans, or if the press is so old
 // that its item has been forgotten.

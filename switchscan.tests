@@ -192,3 +192,42 @@ test "frequent choices come first, unless the person wants a fixed order" {
   expect scanner.start(ms(0)).lit() == first
   expect scanner.expected_steps() == steps
 }
+
+test "new counts wait for the next scan" {
+  var scanner = started("ab/cd", Settings { passes: 1 })
+  expect scanner.update(used(grid("ab/cd"), [0, 0, 0, 9]))
+    == Outcome { highlight: :group(["a", "b"]), activated: none, deadline: ms(1500) }
+  expect scanner.tick(ms(1500)).lit() == "cd"
+
+  // The scan ends, but a late press carries it on in the same order.
+  expect scanner.tick(ms(2500)).lit() == ""
+  expect scanner.press(ms(2600)).lit() == "c"
+  expect scanner.press(ms(3000)).activated == "c"
+  expect scanner.press(ms(4000)).lit() == "dc"
+}
+
+test "a control that's disabled during a scan keeps its turn, but can't be chosen" {
+  var all = grid("abc"), scanner = started("abc")
+  all[0].is_enabled = false
+  dark = Outcome { highlight: :nothing, activated: none, deadline: ms(1500) }
+  expect scanner.update(all) == dark
+  expect scanner.press(ms(500)) == dark
+  expect scanner.tick(ms(1500)).lit() == "b"
+  expect scanner.press(ms(1550)).activated is none
+  expect scanner.press(ms(2000)).activated == "b"
+}
+
+test "a group lights only what's left of it, and can't be entered once that's nothing" {
+  var scanner = started("ab/cd")
+  expect scanner.update(grid("bx/cd")).highlight == :group(["b"])
+  expect scanner.update(grid("yx/cd")).highlight == :nothing
+  _ = scanner.press(ms(500))
+  expect scanner.tick(ms(1500)).lit() == "cd"
+  expect scanner.start(ms(1600)).lit() == "yx"
+}
+
+test "an update that's refused changes nothing" {
+  var scanner = started("ab")
+  expect scanner.update(grid("xx")) fails DuplicateId { id: "x" }
+  expect scanner.start(ms(0)).lit() == "a"
+}

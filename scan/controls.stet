@@ -19,3 +19,12 @@ pub fn check_ids(controls: [Control]) fails DuplicateId {
     seen.add(control.id)
   }
 }
+
+pub fn enabled_ids(controls: [Control]) -> Set<Text> {
+  var ids = Set<Text>()
+  for control in controls {
+    if control.is_enabled { ids.add(control.id) }
+  }
+
+  ids
+}
