@@ -28,3 +28,8 @@ pub fn enabled_ids(controls: [Control]) -> Set<Text> {
 
   ids
 }
+
+// How many of these controls have this id.
+pub spec fn copies_in(controls: [Control], id: Str) -> Int {
+  controls.count(control => control.id == id)
+}

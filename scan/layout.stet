@@ -1,5 +1,5 @@
 // Puts controls into groups by where they are on the screen.
-import ./controls { Control }
+import ./controls { Control, copies_in }
 import ./tree { Item }
 
 pub type Layout =
@@ -12,6 +12,7 @@ type Axis = down | across
 // Returns one item that holds all the controls.
 pub fn arrange(controls: [Control], layout: Layout) -> Item {
   require controls.size > 0
+  claim every id: Text { result.copies(id) == copies_in(controls, id) }
 
   match layout {
     :linear => in_reading_order(controls)
@@ -22,16 +23,38 @@ pub fn arrange(controls: [Control], layout: Layout) -> Item {
 
 fn patches(controls: [Control], most: Int) -> Item {
   require controls.size > 0, most >= 2
+  claim terminates
+  decreases controls.size
+  claim every id: Text { result.copies(id) == copies_in(controls, id) }
 
   if controls.size <= most { return in_reading_order(controls) }
   pieces = strips(controls)
-  parts = pieces.chunks(pieces.size.ceil_div(most)).map(run => run.flat_map(strip => strip))
-  Item.of(parts.map(part => patches(part, most)))
+  per_patch = pieces.size.ceil_div(most)
+  var items = List<Item>(), from: Size = 0
+  while from < pieces.size {
+    invariant from <= pieces.size
+    invariant every id: Text {
+      items.sum(item => item.copies(id)) == pieces[..from].sum(part => copies_in(part, id))
+    }
+
+    decreases pieces.size - from
+
+    to = min(from + per_patch, pieces.size)
+    patch = joined(pieces[from..to])
+    proof some_parts_are_smaller(pieces, from, to)
+    items.push(patches(patch, most))
+    from = to
+  }
+
+  Item.of(items)
 }
 
 // The pieces that a patch can be cut between. These are its rows or its columns, whichever there
 // are more of, so that patches stay compact. Controls that are all in one pile come apart singly.
 fn strips(controls: [Control]) -> List<List<Control>> {
+  claim is_split_of(result, controls)
+  claim if controls.size > 1 { result.size > 1 }
+
   (down, across) = (lines(controls, :down), lines(controls, :across))
   if across.size > down.size { return across }
   if down.size > 1 { down } else { controls.map(control => [control]) }
@@ -39,19 +62,32 @@ fn strips(controls: [Control]) -> List<List<Control>> {
 
 fn in_reading_order(controls: [Control]) -> Item {
   require controls.size > 0
+  claim every id: Text { result.copies(id) == copies_in(controls, id) }
 
-  one_by_one(rows(controls).flat_map(row => row))
+  one_by_one(joined(rows(controls)))
 }
 
 fn one_by_one(controls: [Control]) -> Item {
   require controls.size > 0
+  claim every id: Text { result.copies(id) == copies_in(controls, id) }
 
   Item.of(controls.map(control => Item.control(control)))
 }
 
 // The rows from top to bottom, each from left to right.
 fn rows(controls: [Control]) -> List<List<Control>> {
-  lines(controls, :down).map(row => row.sorted_by(control => control.bounds.x))
+  claim is_split_of(result, controls)
+
+  unsorted = lines(controls, :down)
+  sorted = unsorted.map(row => row.sorted_by(control => control.bounds.x))
+  prove every i in 0..sorted.size { is_permutation(sorted[i], unsorted[i]) }
+  prove every id: Text {
+    sorted.sum(part => copies_in(part, id)) == unsorted.sum(part => copies_in(part, id))
+  } by {
+    prove every i in 0..sorted.size { copies_in(sorted[i], id) == copies_in(unsorted[i], id) }
+  }
+
+  sorted
 }
 
 // The rows going down, or the columns going across.
@@ -59,8 +95,13 @@ fn rows(controls: [Control]) -> List<List<Control>> {
 // A control begins a new line if it starts past the middle of any control in the current one. So a
 // line may be a little uneven, or overlap the next, and one long control doesn't join two lines.
 fn lines(controls: [Control], axis: Axis) -> List<List<Control>> {
+  claim is_split_of(result, controls)
+
   var found = List<List<Control>>(), nearest_middle: i128 = 0
-  for control in controls.sorted_by(control => span(control, axis).0) {
+  sorted = controls.sorted_by(control => span(control, axis).0)
+  for done, control in sorted {
+    invariant is_split_of(found, sorted[..done])
+
     (start, length) = span(control, axis)
     middle = i128(start) + length / 2
     if found.is_empty() or start > nearest_middle {
@@ -75,10 +116,34 @@ fn lines(controls: [Control], axis: Axis) -> List<List<Control>> {
   found
 }
 
+fn joined(parts: [List<Control>]) -> List<Control> {
+  claim result.size == parts.sum(part => part.size)
+  claim every id: Text {
+    copies_in(result, id) == parts.sum(part => copies_in(part, id))
+  }
+
+  parts.flat_map(part => part)
+}
+
 // Where a control starts along an axis, and how long it is.
 fn span(control: Control, axis: Axis) -> (Int, Size) {
   match axis {
     :down => (control.bounds.y, control.bounds.height)
     :across => (control.bounds.x, control.bounds.width)
   }
+}
+
+// Whether the parts hold just these controls between them, and none is empty.
+spec fn is_split_of(parts: [List<Control>], controls: [Control]) -> Bool {
+  (every part in parts { part.size > 0 })
+    and parts.sum(part => part.size) == controls.size
+    and every id: Text {
+      parts.sum(part => copies_in(part, id)) == copies_in(controls, id)
+    }
+}
+
+proof fn some_parts_are_smaller(parts: [List<Control>], from: Int, to: Int) {
+  require 0 <= from < to <= parts.size, to - from < parts.size
+  require every part in parts { part.size > 0 }
+  claim 0 < parts[from..to].sum(part => part.size) < parts.sum(part => part.size)
 }
