@@ -42,6 +42,8 @@ fn patches(controls: [Control], most: Int) -> Item {
     to = min(from + per_patch, pieces.size)
     patch = joined(pieces[from..to])
     proof some_parts_are_smaller(pieces, from, to)
+
+    // allow(deep-input): Each level about halves the rows, the columns or a pile, and adds to none.
     items.push(patches(patch, most))
     from = to
   }

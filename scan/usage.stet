@@ -4,12 +4,45 @@ import ./tree { Group, Item }
 // Puts the most used item first in every group. No other order of the same groups takes fewer steps
 // on average. Items that are used equally often stay in the order that they had.
 pub fn reorder(item: Item) -> Item {
+  claim total_steps(result) <= total_steps(item)
+  claim total_uses(result) == total_uses(item)
+  claim every id: Text { result.copies(id) == item.copies(id) }
+
   :group(group) = item else return item
   items = group.items.map(inner => reorder(inner))
-  :group(Frozen.of(Group { items: items.sorted_by(inner => -uses(inner)) }))
+  prove items.map(inner => total_uses(inner)) == group.items.map(inner => total_uses(inner))
+  prove items.sum(inner => total_steps(inner)) <= group.items.sum(inner => total_steps(inner))
+  :group(Frozen.of(Group { items: most_used_first(items) }))
+}
+
+fn most_used_first(items: [Item]) -> List<Item> {
+  claim is_permutation(result, items)
+  claim turns_among(result.map(item => total_uses(item)))
+    <= turns_among(items.map(item => total_uses(item)))
+
+  counted = items.map(item => (uses(item), item))
+  spec unsorted = counted
+  ranked = counted.sorted_by(pair => -pair.0)
+  prove every pair in unsorted { pair.0 == total_uses(pair.1) }
+  prove every pair in ranked { pair.0 == total_uses(pair.1) }
+  prove every j in 0..ranked.size {
+    every i in 0..j { ranked[i].0 >= ranked[j].0 }
+  }
+
+  proof permutation_map(ranked, unsorted, pair => pair.1)
+  prove identical(unsorted.map(pair => pair.1), items)
+  sorted = ranked.map(pair => pair.1)
+  proof permutation_map(sorted, items, item => total_uses(item))
+  proof most_used_first_is_best(
+    sorted.map(item => total_uses(item)),
+    items.map(item => total_uses(item)),
+  )
+  sorted
 }
 
 fn uses(item: Item) -> i128 {
+  claim result == total_uses(item)
+
   match item {
     :control(control) => control.uses
     :group(group) => group.items.sum(inner => uses(inner))
@@ -23,15 +56,77 @@ pub fn expected_steps(whole: Item) -> F64? {
   if total == 0 { return none }
 
   // A lone control is in no group, but it still takes a turn.
-  if whole is :control(_) { 1.0 } else { steps_for_all_uses(whole) / F64(total) }
+  if whole is :control(_) { 1.0 } else { F64(steps_for_all_uses(whole)) / F64(total) }
 }
 
-fn steps_for_all_uses(item: Item) -> F64 {
-  :group(group) = item else return 0.0
-  var steps = 0.0
+fn steps_for_all_uses(item: Item) -> i128 {
+  claim result == total_steps(item)
+
+  :group(group) = item else return 0
+  var steps: i128 = 0
   for at, inner in group.items {
-    steps += F64(at + 1) * F64(uses(inner)) + steps_for_all_uses(inner)
+    invariant steps
+      == turns_among(group.items[..at].map(each => total_uses(each)))
+        + group.items[..at].sum(each => total_steps(each))
+
+    steps += (at + 1) * uses(inner) + steps_for_all_uses(inner)
   }
 
   steps
+}
+
+spec fn total_uses(item: Item) -> Int {
+  match item {
+    :control(control) => control.uses
+    :group(group) => group.items.sum(inner => total_uses(inner))
+  }
+}
+
+// The steps that it would take inside this item to repeat every past use of its controls. Divided
+// by the uses, which reordering doesn't change, it's the expected number of steps.
+pub spec fn total_steps(item: Item) -> Int {
+  match item {
+    :control(_) => 0
+    :group(group) => turns_among(group.items.map(inner => total_uses(inner)))
+      + group.items.sum(inner => total_steps(inner))
+  }
+}
+
+// In a group, each use of the nth item takes n turns.
+spec fn turns_among(counts: [Int]) -> Int {
+  last = counts.last() else return 0
+  turns_among(counts[..counts.size - 1]) + counts.size * last
+}
+
+// Each item after one that's removed moves up a place.
+proof fn turns_without(counts: [Int], at: Int, least: Int) {
+  require 0 <= at < counts.size, counts[at] == least, every count in counts { count >= least }
+  claim turns_among(counts) >= turns_among(counts.without(at)) + counts.size * least
+
+  end = counts.size - 1
+  if at < end {
+    turns_without(counts[..end], at, least)
+    prove counts.without(at)[..end - 1] == counts[..end].without(at)
+  } else {
+    prove counts.without(at) == counts[..end]
+  }
+}
+
+proof fn most_used_first_is_best(sorted: [Int], other: [Int]) {
+  require is_permutation(sorted, other)
+  require every j in 0..sorted.size {
+    every i in 0..j { sorted[i] >= sorted[j] }
+  }
+
+  claim turns_among(sorted) <= turns_among(other)
+
+  if sorted.last() is some(least) {
+    prove other.has(least)
+    if other.find_where(count => count == least) is some(at) {
+      prove every count in sorted { count >= least }
+      turns_without(other, at, least)
+      prove is_permutation(sorted[..sorted.size - 1], other.without(at))
+      most_used_first_is_best(sorted[..sorted.size - 1], other.without(at))
+    }
+  }
 }
