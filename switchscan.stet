@@ -5,6 +5,8 @@
 
 pub module
 
+part proofs/laws
+
 import ./scan/controls
 import ./scan/cursor { Cursor }
 import ./scan/layout
@@ -59,6 +61,7 @@ pub type Scanner {
   left: Turn? = none,
 }
   claim @settings.problem() is none
+  claim every id in @enabled { @plan is some(whole) and whole.copies(id) > 0 }
 
 // A past position of the highlight, and the time from which presses were for it.
 type Turn { cursor: Cursor, from: MonotonicTime }
@@ -66,6 +69,10 @@ type Turn { cursor: Cursor, from: MonotonicTime }
 // Makes a scanner that rests until a press, or a call of `start`.
 pub fn Scanner.new(all: [Control], take chosen: Settings = Settings {}) -> Scanner
     fails BadSetting | DuplicateId {
+  claim if succeeds {
+    every id: Text { result.enabled.has(id) == controls.is_enabled_in(all, id) }
+  }
+
   if chosen.problem() is some(problem) { fail problem }
   controls.check_ids(all)
   Scanner { plan: plan_for(all, chosen), enabled: controls.enabled_ids(all), settings: chosen }
@@ -75,13 +82,20 @@ pub fn Scanner.new(all: [Control], take chosen: Settings = Settings {}) -> Scann
 // but stops lighting and activating controls that are gone or disabled. For a new screen, call
 // `start` next.
 pub fn Scanner.update(edit self, all: [Control]) -> Outcome fails DuplicateId {
+  claim if succeeds {
+    every id: Text { @enabled.has(id) == controls.is_enabled_in(all, id) }
+  }
+
   controls.check_ids(all)
-  @plan = plan_for(all, @settings)
-  @enabled = controls.enabled_ids(all)
+  (@plan, @enabled) = (plan_for(all, @settings), controls.enabled_ids(all))
   @outcome()
 }
 
 fn plan_for(all: [Control], chosen: Settings) -> Item? {
+  claim every id: Text {
+    if controls.is_enabled_in(all, id) { result is some(whole) and whole.copies(id) > 0 }
+  }
+
   enabled = all.filter(control => control.is_enabled)
   if enabled.is_empty() { return none }
   whole = layout.arrange(enabled, chosen.layout)
@@ -142,6 +156,11 @@ pub fn Scanner.press(edit self, now: MonotonicTime, switch: Switch = :select) ->
 pub fn Scanner.is_scanning(self) -> Bool { @cursor is not none }
 
 pub fn Scanner.highlight(self) -> Highlight {
+  claim every id: Text {
+    result.has(id)
+      == (@enabled.has(id) and @cursor is some(cursor) and cursor.item().copies(id) > 0)
+  }
+
   cursor = @cursor else return :nothing
   item = cursor.item()
   if not @offers(item) { return :nothing }

@@ -21,6 +21,8 @@ pub fn check_ids(controls: [Control]) fails DuplicateId {
 }
 
 pub fn enabled_ids(controls: [Control]) -> Set<Text> {
+  claim every id: Text { result.has(id) == is_enabled_in(controls, id) }
+
   var ids = Set<Text>()
   for control in controls {
     if control.is_enabled { ids.add(control.id) }
@@ -32,4 +34,8 @@ pub fn enabled_ids(controls: [Control]) -> Set<Text> {
 // How many of these controls have this id.
 pub spec fn copies_in(controls: [Control], id: Str) -> Int {
   controls.count(control => control.id == id)
+}
+
+pub spec fn is_enabled_in(controls: [Control], id: Str) -> Bool {
+  any control in controls { control.id == id and control.is_enabled }
 }
