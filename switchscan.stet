@@ -82,6 +82,7 @@ pub fn Scanner.new(all: [Control], take chosen: Settings = Settings {}) -> Scann
 // but stops lighting and activating controls that are gone or disabled. For a new screen, call
 // `start` next.
 pub fn Scanner.update(edit self, all: [Control]) -> Outcome fails DuplicateId {
+  claim if succeeds { result.activated is none }
   claim if succeeds {
     every id: Text { @enabled.has(id) == controls.is_enabled_in(all, id) }
   }
@@ -107,12 +108,16 @@ fn plan_for(all: [Control], chosen: Settings) -> Item? {
 
 // Begins a new scan, in place of any that's under way.
 pub fn Scanner.start(edit self, now: MonotonicTime) -> Outcome {
+  claim result.activated is none
+
   @move_to(@plan.map(whole => Cursor(whole)), now)
   @outcome()
 }
 
 // Ends the scan, and activates nothing.
 pub fn Scanner.stop(edit self) -> Outcome {
+  claim result.activated is none and not @is_scanning()
+
   @move_to(none, @since)
   @outcome()
 }
@@ -120,6 +125,8 @@ pub fn Scanner.stop(edit self) -> Outcome {
 // Moves the highlight on if its deadline has come. However late the call is, it moves just one
 // step, and the next item gets its full time, since nobody can choose what they haven't seen.
 pub fn Scanner.tick(edit self, now: MonotonicTime) -> Outcome {
+  claim result.activated is none
+
   if @cursor is some(cursor) and @deadline() is some(deadline) and now >= deadline {
     left = Turn { cursor, from: @grace_end() }
     @move_to(cursor.next(@settings.passes), now)
@@ -131,6 +138,8 @@ pub fn Scanner.tick(edit self, now: MonotonicTime) -> Outcome {
 
 // Handles a press that was made at `now`. Between scans, any switch but `back` starts one.
 pub fn Scanner.press(edit self, now: MonotonicTime, switch: Switch = :select) -> Outcome {
+  claim if result.activated is some(id) { switch is :select and old @enabled.has(id) }
+
   cursor = @aimed_at(now) else {
     return if @is_scanning() or switch is :back { @outcome() } else { @start(now) }
   }

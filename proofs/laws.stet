@@ -17,10 +17,8 @@ fn choose(edit scanner: Scanner, id: Text, now: MonotonicTime) -> Text? {
 
     if scanner.highlight().has(id) {
       if scanner.press(scanner.grace_end()).activated is some(activated) { return activated }
-    } else if scanner.deadline() is some(deadline) {
-      _ = scanner.tick(deadline)
     } else {
-      _ = scanner.press(scanner.since, :next)
+      _ = pass(edit scanner)
     }
   }
 }
@@ -38,5 +36,54 @@ spec fn item_count(item: Item) -> Int {
   match item {
     :control(_) => 1
     :group(group) => 1 + group.items.sum(inner => item_count(inner))
+  }
+}
+
+// Someone who only waits, or only steps, is back outside the group within their passes over it.
+// Returns how many turns of the highlight that took, or none if something was activated.
+fn pass_until_out(edit scanner: Scanner) -> Int? {
+  claim terminates
+  claim if old scanner.cursor is some(from) {
+    identical(scanner.cursor, from.leave())
+      and result is some(turns)
+      and turns <= old scanner.settings.passes * from.group.items.size
+  }
+
+  from = copy scanner.cursor else return 0
+  passes = scanner.settings.passes
+  var turns = 0
+  loop {
+    invariant scanner.settings.passes == passes
+    invariant scanner.cursor is some(here)
+      and identical(here.outer, from.outer)
+      and identical(here.group, from.group)
+      and turns + turns_left(here, passes) <= passes * from.group.items.size
+    decreases if scanner.cursor is some(here) { turns_left(here, passes) } else { 0 }
+
+    here = copy scanner.cursor else return none
+    is_last = (here.at + 1) % here.group.items.size == here.first and here.passes_done >= passes - 1
+    if pass(edit scanner).activated is not none { return none }
+    turns += 1
+    if is_last { return turns }
+  }
+}
+
+spec fn turns_left(here: Cursor, passes: Int) -> Int {
+  size = here.group.items.size
+  in_this_pass = if here.at < here.first {
+    here.first - here.at
+  } else {
+    size - here.at + here.first
+  }
+
+  in_this_pass + max(passes - 1 - here.passes_done, 0) * size
+}
+
+// Lets the highlight move on, by the timer if there is one.
+fn pass(edit scanner: Scanner) -> Outcome {
+  if scanner.deadline() is some(deadline) {
+    scanner.tick(deadline)
+  } else {
+    scanner.press(scanner.since, :next)
   }
 }

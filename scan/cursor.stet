@@ -3,15 +3,17 @@ import ./tree { Group, Item }
 
 pub type Passes = Int where it >= 1
 
-pub data Cursor {
-  group: Frozen<Group>,
-  at: Size,
+pub type Cursor {
+  pub readonly group: Frozen<Group>,
+  pub readonly at: Size,
   // Each pass over the group begins at this item, and wraps around to the one before it.
-  first: Size,
-  passes_done: Size,
+  pub readonly first: Size,
+  pub readonly passes_done: Int,
   // Where the scan resumes when it leaves this group. The outermost group has none.
-  outer: Frozen<Cursor>?,
-} where at < group.items.size and first < group.items.size
+  pub readonly outer: Frozen<Cursor>?,
+} where at < group.items.size and first < group.items.size and passes_done >= 0
+  // Backing out always lands on the group that was left, where a stray press activates nothing.
+  claim if @outer is some(around) { identical(around.item(), Item.group(@group)) }
 
 // Begins a scan of everything in an item.
 pub fn Cursor.new(whole: Item) -> Cursor {
@@ -48,6 +50,6 @@ pub fn Cursor.leave(self) -> Cursor? {
 pub fn Cursor.next(self, passes: Passes) -> Cursor? {
   at = if @at + 1 < @group.items.size { @at + 1 } else { 0 }
   if at != @first { return Cursor { ..self, at } }
-  if @passes_done + 1 >= passes { return @leave() }
+  if @passes_done >= passes - 1 { return @leave() }
   Cursor { ..self, at, passes_done: @passes_done + 1 }
 }
