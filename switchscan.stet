@@ -138,6 +138,11 @@ pub fn Scanner.tick(edit self, now: MonotonicTime) -> Outcome {
 
 // Handles a press that was made at `now`. Between scans, any switch but `back` starts one.
 pub fn Scanner.press(edit self, now: MonotonicTime, switch: Switch = :select) -> Outcome {
+  // With no grace period to consider, selecting activates just the control that's lit.
+  claim if switch is :select and old @left is none and now >= old @since {
+    result.activated == if (old self).highlight() is :control(id) { some(id) } else { none }
+  }
+
   claim if result.activated is some(id) { switch is :select and old @enabled.has(id) }
 
   cursor = @aimed_at(now) else {

@@ -87,3 +87,26 @@ fn pass(edit scanner: Scanner) -> Outcome {
     scanner.press(scanner.since, :next)
   }
 }
+
+// The timer moves the highlight at `moved`, and the person selects at `pressed`. Within the grace
+// period they get the control or the group that was lit before, and after it the one that's lit
+// now.
+fn press_after_move(edit scanner: Scanner, moved: MonotonicTime, pressed: MonotonicTime) -> Bool {
+  claim result
+
+  (timing, deadline) =
+    (scanner.settings.timing else return true, scanner.deadline() else return true)
+  if not (deadline <= moved <= pressed and moved + timing.grace < MonotonicTime.distant_future()) {
+    return true
+  }
+
+  before = copy scanner
+  _ = scanner.tick(moved)
+  seen = if pressed - moved < timing.grace { before } else { copy scanner }
+  activated = scanner.press(pressed).activated
+  match seen.highlight() {
+    :nothing => activated is none
+    :control(id) => activated == id
+    :group(_) => activated is none and seen.cursor is some(was) and scanner.cursor == was.enter()
+  }
+}
