@@ -62,6 +62,15 @@ pub type Scanner {
 }
   claim @settings.problem() is none
   claim every id in @enabled { @plan is some(whole) and whole.copies(id) > 0 }
+  claim if @cursor is some(here) and @left is some(turn) {
+    identical(here.whole(), turn.cursor.whole())
+  }
+  // A scan keeps its order until it ends, or the program starts another.
+  claim every pub method except [start] {
+    if old @cursor is some(before) and @cursor is some(after) {
+      identical(after.whole(), before.whole())
+    }
+  }
 
 // A past position of the highlight, and the time from which presses were for it.
 type Turn { cursor: Cursor, from: MonotonicTime }
@@ -83,6 +92,7 @@ pub fn Scanner.new(all: [Control], take chosen: Settings = Settings {}) -> Scann
 // `start` next.
 pub fn Scanner.update(edit self, all: [Control]) -> Outcome fails DuplicateId {
   claim if succeeds { result.activated is none }
+  claim identical(self, Scanner { ..old self, plan: @plan, enabled: @enabled })
   claim if succeeds {
     every id: Text { @enabled.has(id) == controls.is_enabled_in(all, id) }
   }
@@ -128,9 +138,7 @@ pub fn Scanner.tick(edit self, now: MonotonicTime) -> Outcome {
   claim result.activated is none
 
   if @cursor is some(cursor) and @deadline() is some(deadline) and now >= deadline {
-    left = Turn { cursor, from: @grace_end() }
-    @move_to(cursor.next(@settings.passes), now)
-    @left = left
+    @move_to(cursor.next(@settings.passes), now, Turn { cursor, from: @grace_end() })
   }
 
   @outcome()
@@ -213,10 +221,12 @@ fn Scanner.grace_end(self) -> MonotonicTime {
   }
 }
 
-fn Scanner.move_to(edit self, take cursor: Cursor?, now: MonotonicTime) {
-  @cursor = cursor
-  @since = now
-  @left = none
+fn Scanner.move_to(edit self, take cursor: Cursor?, now: MonotonicTime, take left: Turn? = none) {
+  proved require if cursor is some(here) and left is some(turn) {
+    identical(here.whole(), turn.cursor.whole())
+  }
+
+  (@cursor, @since, @left) = (cursor, now, left)
 }
 
 fn Scanner.outcome(self) -> Outcome {

@@ -53,3 +53,8 @@ pub fn Cursor.next(self, passes: Passes) -> Cursor? {
   if @passes_done >= passes - 1 { return @leave() }
   Cursor { ..self, at, passes_done: @passes_done + 1 }
 }
+
+// The outermost group, which holds the whole order of this scan.
+pub spec fn Cursor.whole(self) -> Frozen<Group> {
+  if @outer is some(around) { around.whole() } else { @group }
+}
