@@ -15,10 +15,21 @@ fn choose(edit scanner: Scanner, id: Text, now: MonotonicTime) -> Text? {
       and here.group.items[here.at..].sum(item => item.copies(id)) > 0
     decreases items_ahead(scanner.cursor)
 
+    spec before = scanner.cursor
+    proof moving_on_leaves_fewer(before)
     if scanner.highlight().has(id) {
       if scanner.press(scanner.grace_end()).activated is some(activated) { return activated }
+
+      // A press that activates nothing goes into the group.
+      prove before is some(was) and identical(scanner.cursor, was.enter())
     } else {
       _ = pass(edit scanner)
+
+      // The control is further on in this group, so the highlight doesn't wrap around.
+      prove before is some(was)
+        and scanner.cursor is some(here)
+        and identical(here.group, was.group)
+        and here.at == was.at + 1
     }
   }
 }
@@ -28,6 +39,17 @@ spec fn items_ahead(position: Cursor?) -> Int {
 
   here = position else return 0
   here.group.items[here.at..].sum(item => item_count(item))
+}
+
+proof fn moving_on_leaves_fewer(position: Cursor?) {
+  claim if position is some(here) {
+    items_ahead(position)
+      == item_count(here.item()) + here.group.items[here.at + 1..].sum(item => item_count(item))
+  }
+
+  claim if position is some(here) and here.enter() is some(inside) {
+    items_ahead(inside) < items_ahead(position)
+  }
 }
 
 spec fn item_count(item: Item) -> Int {
