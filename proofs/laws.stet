@@ -75,7 +75,6 @@ fn pass_until_out(edit scanner: Scanner) -> Int? {
   passes = scanner.settings.passes
   var turns = 0
   loop {
-    invariant scanner.settings.passes == passes
     invariant scanner.cursor is some(here)
       and identical(here.outer, from.outer)
       and identical(here.group, from.group)

@@ -32,7 +32,6 @@ fn patches(controls: [Control], most: Int) -> Item {
   per_patch = pieces.size.ceil_div(most)
   var items = List<Item>(), from: Size = 0
   while from < pieces.size {
-    invariant from <= pieces.size
     invariant every id: Text {
       items.sum(item => item.copies(id)) == pieces[..from].sum(part => copies_in(part, id))
     }

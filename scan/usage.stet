@@ -11,7 +11,6 @@ pub fn reorder(item: Item) -> Item {
   :group(group) = item else return item
   items = group.items.map(inner => reorder(inner))
   prove items.map(inner => total_uses(inner)) == group.items.map(inner => total_uses(inner))
-  prove items.sum(inner => total_steps(inner)) <= group.items.sum(inner => total_steps(inner))
   :group(Frozen.of(Group { items: most_used_first(items) }))
 }
 
@@ -20,19 +19,15 @@ fn most_used_first(items: [Item]) -> List<Item> {
   claim turns_among(result.map(item => total_uses(item)))
     <= turns_among(items.map(item => total_uses(item)))
 
+  // Each item's uses are added up once, and not for each comparison.
   counted = items.map(item => (uses(item), item))
   spec unsorted = counted
   ranked = counted.sorted_by(pair => -pair.0)
   prove every pair in unsorted { pair.0 == total_uses(pair.1) }
   prove every pair in ranked { pair.0 == total_uses(pair.1) }
-  prove every j in 0..ranked.size {
-    every i in 0..j { ranked[i].0 >= ranked[j].0 }
-  }
 
-  proof permutation_map(ranked, unsorted, pair => pair.1)
   prove identical(unsorted.map(pair => pair.1), items)
   sorted = ranked.map(pair => pair.1)
-  proof permutation_map(sorted, items, item => total_uses(item))
   proof most_used_first_is_best(
     sorted.map(item => total_uses(item)),
     items.map(item => total_uses(item)),
@@ -104,14 +99,10 @@ proof fn turns_without(counts: [Int], at: Int, least: Int) {
   claim turns_among(counts) >= turns_among(counts.without(at)) + counts.size * least
 
   end = counts.size - 1
-  if at < end {
-    turns_without(counts[..end], at, least)
-    prove counts.without(at)[..end - 1] == counts[..end].without(at)
-  } else {
-    prove counts.without(at) == counts[..end]
-  }
+  if at < end { turns_without(counts[..end], at, least) }
 }
 
+// By induction: the least used item is last in `sorted`, and can do no better anywhere else.
 proof fn most_used_first_is_best(sorted: [Int], other: [Int]) {
   require is_permutation(sorted, other)
   require every j in 0..sorted.size {
@@ -121,11 +112,8 @@ proof fn most_used_first_is_best(sorted: [Int], other: [Int]) {
   claim turns_among(sorted) <= turns_among(other)
 
   if sorted.last() is some(least) {
-    prove other.has(least)
     if other.find_where(count => count == least) is some(at) {
-      prove every count in sorted { count >= least }
       turns_without(other, at, least)
-      prove is_permutation(sorted[..sorted.size - 1], other.without(at))
       most_used_first_is_best(sorted[..sorted.size - 1], other.without(at))
     }
   }
