@@ -78,6 +78,7 @@ type Turn { cursor: Cursor, from: MonotonicTime }
 // Makes a scanner that rests until a press, or a call of `start`.
 pub fn Scanner.new(all: [Control], take chosen: Settings = Settings {}) -> Scanner
     fails BadSetting | DuplicateId {
+  claim succeeds == ((old chosen).problem() is none and controls.has_distinct_ids(all))
   claim if succeeds {
     every id: Text { result.enabled.has(id) == controls.is_enabled_in(all, id) }
   }
@@ -91,6 +92,8 @@ pub fn Scanner.new(all: [Control], take chosen: Settings = Settings {}) -> Scann
 // but stops lighting and activating controls that are gone or disabled. For a new screen, call
 // `start` next.
 pub fn Scanner.update(edit self, all: [Control]) -> Outcome fails DuplicateId {
+  claim succeeds == controls.has_distinct_ids(all)
+  claim if fails { identical(self, old self) }
   claim if succeeds { result.activated is none }
   claim identical(self, Scanner { ..old self, plan: @plan, enabled: @enabled })
   claim if succeeds {
@@ -118,6 +121,7 @@ fn plan_for(all: [Control], chosen: Settings) -> Item? {
 
 // Begins a new scan, in place of any that's under way.
 pub fn Scanner.start(edit self, now: MonotonicTime) -> Outcome {
+  claim result.highlight == @highlight() and result.deadline == @deadline()
   claim result.activated is none
 
   @move_to(@plan.map(whole => Cursor(whole)), now)
@@ -135,6 +139,7 @@ pub fn Scanner.stop(edit self) -> Outcome {
 // Moves the highlight on if its deadline has come. However late the call is, it moves just one
 // step, and the next item gets its full time, since nobody can choose what they haven't seen.
 pub fn Scanner.tick(edit self, now: MonotonicTime) -> Outcome {
+  claim result.highlight == @highlight() and result.deadline == @deadline()
   claim result.activated is none
 
   if @cursor is some(cursor) and @deadline() is some(deadline) and now >= deadline {
@@ -146,6 +151,8 @@ pub fn Scanner.tick(edit self, now: MonotonicTime) -> Outcome {
 
 // Handles a press that was made at `now`. Between scans, any switch but `back` starts one.
 pub fn Scanner.press(edit self, now: MonotonicTime, switch: Switch = :select) -> Outcome {
+  claim result.highlight == @highlight() and result.deadline == @deadline()
+
   // With no grace period to consider, selecting activates just the control that's lit.
   claim if switch is :select and old @left is none and now >= old @since {
     result.activated == if (old self).highlight() is :control(id) { some(id) } else { none }

@@ -13,8 +13,16 @@ DuplicateId is Shown {
 }
 
 pub fn check_ids(controls: [Control]) fails DuplicateId {
+  claim succeeds == has_distinct_ids(controls)
+
   var seen = Set<Text>()
-  for control in controls {
+  for done, control in controls {
+    invariant every id: Text {
+      seen.has(id) == controls[..done].any(earlier => earlier.id == id)
+    }
+
+    invariant has_distinct_ids(controls[..done])
+
     if seen.has(control.id) { fail DuplicateId { id: control.id } }
     seen.add(control.id)
   }
@@ -38,4 +46,10 @@ pub spec fn copies_in(controls: [Control], id: Str) -> Int {
 
 pub spec fn is_enabled_in(controls: [Control], id: Str) -> Bool {
   any control in controls { control.id == id and control.is_enabled }
+}
+
+pub spec fn has_distinct_ids(controls: [Control]) -> Bool {
+  every j in 0..controls.size {
+    every i in 0..j { controls[i].id != controls[j].id }
+  }
 }

@@ -145,3 +145,15 @@ test "every key of a full keyboard can be chosen, on time or late" {
   var person = setup.person()
   for control in setup.enabled() { _ = person.choose(control.id, is_late) }
 }
+
+test "the last of 20,000 controls can be chosen, whether they're spread out or in a pile" {
+  spacing = each(0, 1)
+  controls = List.filled_by(20_000, i => Control {
+    id: "{i}",
+    bounds: Rect { x: i % 200 * spacing, y: i / 200 * spacing, width: 1, height: 1 },
+  })
+
+  scanner = Scanner(controls, Settings { layout: :groups(2), timing })
+  var person = Person { scanner, now: Clock.monotonic() }
+  expect person.choose("19999", false) <= 32
+}
