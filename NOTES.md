@@ -17,4 +17,21 @@
 3. Reordering by usage never makes me take more steps on average.
 4. The order never changes while I'm in a scan.
 5. If I press within the grace period, I get the item that the highlight just left.
-6. Nothing is activated but an enabled control that was lit for me, and that I pressed for.
+6. Nothing is activated unless it's enabled, and I selected it in its turn.
+
+## Other rules
+- A control starts a new row if its top is below the middle of any control in the current row.
+  Columns are found in the same way. Rows run left to right, so mirror x for right to left.
+- A group of one is never offered. Its item takes its place, which saves a press.
+- Items that are used equally often stay in order of position.
+- After backing out, the group that was left is lit again, and the passes around it begin afresh.
+- The first pause goes to a group's first item on every pass, and once to a group that was just left.
+- A late tick moves the highlight one step, and the next item gets its full time. Until that tick, a
+  press is for the item that's still lit.
+- The grace period includes the moment of the move, but not its own end. It applies to every switch,
+  and carries over backing out and the end of a scan. A press that takes effect ends it.
+- A press that's stamped before the last move is for the item just left, if the timer made that move
+  and the press was made in that item's time. Any other such press is ignored during a scan.
+- Between scans, `select` and `next` start one, and `back` does nothing.
+- Selecting an item whose controls have all been disabled or removed does nothing.
+- Ids have to be unique among disabled controls too.
