@@ -8,7 +8,7 @@ pub module
 part proofs/laws
 
 import ./scan/controls
-import ./scan/cursor { Cursor }
+import ./scan/cursor { Cursor, Passes }
 import ./scan/layout
 import ./scan/settings
 import ./scan/tree { Item }

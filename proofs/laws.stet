@@ -82,10 +82,27 @@ fn pass_until_out(edit scanner: Scanner) -> Int? {
     decreases if scanner.cursor is some(here) { turns_left(here, passes) } else { 0 }
 
     here = copy scanner.cursor else return none
-    is_last = (here.at + 1) % here.group.items.size == here.first and here.passes_done >= passes - 1
+    is_last = is_last_turn(here, passes)
+
+    // Each move uses up one turn, and the last one backs out.
+    proof next_takes_a_turn(here, passes)
     if pass(edit scanner).activated is not none { return none }
     turns += 1
     if is_last { return turns }
+  }
+}
+
+fn is_last_turn(here: Cursor, passes: Passes) -> Bool {
+  before_first = if here.first > 0 { here.first - 1 } else { here.group.items.size - 1 }
+  here.at == before_first and here.passes_done >= passes - 1
+}
+
+proof fn next_takes_a_turn(here: Cursor, passes: Passes) {
+  claim 1 <= turns_left(here, passes) <= passes * here.group.items.size
+  claim if is_last_turn(here, passes) {
+    identical(here.next(passes), here.leave())
+  } else {
+    here.next(passes) is some(after) and turns_left(after, passes) == turns_left(here, passes) - 1
   }
 }
 
