@@ -21,8 +21,6 @@ pub fn check_ids(controls: [Control]) fails DuplicateId {
       seen.has(id) == controls[..done].any(earlier => earlier.id == id)
     }
 
-    invariant has_distinct_ids(controls[..done])
-
     if seen.has(control.id) { fail DuplicateId { id: control.id } }
     seen.add(control.id)
   }
