@@ -71,6 +71,8 @@ pub type Scanner {
       identical(after.whole(), before.whole())
     }
   }
+  // No turn is backdated to a time when something else was lit.
+  claim every pub method { @since >= old @since }
 
 // A past position of the highlight, and the time from which presses were for it.
 type Turn { cursor: Cursor, from: MonotonicTime }
@@ -177,8 +179,7 @@ pub fn Scanner.press(edit self, now: MonotonicTime, switch: Switch = :select) ->
     :back => cursor.leave()
   }
 
-  // A press may have waited in a queue, and that time mustn't come out of the next item's.
-  @move_to(destination, max(now, @since))
+  @move_to(destination, now)
   Outcome { ..@outcome(), activated }
 }
 
@@ -233,7 +234,9 @@ fn Scanner.move_to(edit self, take cursor: Cursor?, now: MonotonicTime, take lef
     identical(here.whole(), turn.cursor.whole())
   }
 
-  (@cursor, @since, @left) = (cursor, now, left)
+  // A press may have waited in a queue. That time mustn't come out of the next item's, or the
+  // presses behind it would choose an item that nobody had seen.
+  (@cursor, @since, @left) = (cursor, max(now, @since), left)
 }
 
 fn Scanner.outcome(self) -> Outcome {

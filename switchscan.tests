@@ -151,6 +151,17 @@ test "a press for an item that's been forgotten is ignored" {
     == Outcome { highlight: :control("c"), activated: none, deadline: ms(3500) }
 }
 
+test "a scan that a queued press starts isn't backdated" {
+  var scanner = started("abc", Settings { passes: 1 })
+  expect scanner.wait(3) == ms(3500) and not scanner.is_scanning()
+
+  // Both presses were made while "b" was lit, so neither can be for "a".
+  first_turn = Outcome { highlight: :control("a"), activated: none, deadline: ms(5000) }
+  began = if each(true, false) { scanner.press(ms(1700)) } else { scanner.start(ms(1700)) }
+  expect began == first_turn
+  expect scanner.press(ms(1800)) == first_turn
+}
+
 test "two switches need no timer, and have no grace period" {
   var scanner = Scanner(grid("ab/cd"), Settings { timing: none })
   expect scanner.press(ms(0), :next)
