@@ -1,88 +1,22 @@
 // Tries the rules in NOTES.md from a person's side: all that these tests see is the highlight.
-import switchscan { Control, Highlight, Layout, Rect, Scanner, Settings, Switch, Timing }
-
-type Place = Int where 0 <= it <= 6
-type Few = Int where 1 <= it <= 3
-type Pause = Int where 0 <= it <= 40
-type Key { x: Place, y: Place, width: Few, height: Few, uses: u8, is_enabled: Bool }
-type Setup { keys: List<Key>, layout: Few, passes: Few }
-type Event = tick | press(Switch)
-
-const timing = Timing { dwell: 20ms, first_pause: 10ms, grace: 5ms }
-
-fn Setup.controls(self) -> List<Control> {
-  List.filled_by(@keys.size, i => {
-    Key { x, y, width, height, uses, is_enabled } = @keys[i]
-    Control { id: "{i}", bounds: Rect { x, y, width, height }, uses: Size(uses), is_enabled }
-  })
-}
-
-fn Setup.enabled(self) -> List<Control> { @controls().filter(control => control.is_enabled) }
-
-fn Setup.person(self, pace: Timing? = timing) -> Person {
-  layout = [Layout.linear, Layout.rows, Layout.groups(2)][@layout - 1]
-  scanner = Scanner(@controls(), Settings { layout, passes: @passes, timing: pace })
-  Person { scanner, now: Clock.monotonic() }
-}
-
-type Person { scanner: Scanner, now: MonotonicTime }
-
-fn Person.act(edit self, pause: Pause, event: Event) -> switchscan.Outcome {
-  @now += pause * 1ms
-  match event {
-    :tick => @scanner.tick(@now)
-    :press(switch) => @scanner.press(@now, switch)
-  }
-}
-
-// Waits for the highlight to move, or steps it if there's no timer.
-fn Person.pass(edit self) {
-  outcome = if @scanner.deadline() is some(deadline) {
-    @now = max(@now, deadline)
-    @scanner.tick(@now)
-  } else {
-    @scanner.press(@now, :next)
-  }
-
-  expect outcome.activated is none
-}
-
-// Chooses a control in a new scan, and returns how many turns of the highlight that took. Someone
-// who's late presses only after the highlight has moved on.
-fn Person.choose(edit self, id: Str, is_late: Bool) -> Int {
-  expect @act(40, :press(:select)).activated is none
-  var steps = 0
-  loop {
-    expect @scanner.is_scanning()
-    steps += 1
-    if not @scanner.highlight().has(id) {
-      @pass()
-      continue
-    }
-
-    if is_late { @pass() }
-    if @act(if is_late { 4 } else { 5 }, :press(:select)).activated is some(activated) {
-      expect activated == id
-      return steps
-    }
-  }
-}
+import switchscan { Control, Highlight, Rect, Settings }
+import ./helpers { Event, Key, Pace, Pause, Person, Setup }
 
 test "whatever came before, passing ends the scan, and then any control can be chosen" (
   setup: Setup,
   events: List<(Pause, Event)>,
 ) {
-  (pace, is_late) = each<(Timing?, Bool)>((timing, false), (timing, true), (none, false))
-  var person = setup.person(pace)
+  is_late = each(false, true)
+  var person = setup.person()
   for (pause, event) in events { _ = person.act(pause, event) }
   while person.scanner.is_scanning() { person.pass() }
-  for control in setup.enabled() { _ = person.choose(control.id, is_late) }
+  for control in person.enabled() { _ = person.choose(control.id, is_late) }
 }
 
 test "the expected steps are those that a person takes" (setup: Setup) {
   var person = setup.person(), steps = 0, uses = 0
-  for control in setup.enabled() {
-    steps += control.uses * person.choose(control.id, false)
+  for control in person.enabled() {
+    steps += control.uses * person.choose(control.id)
     uses += control.uses
   }
 
@@ -98,7 +32,7 @@ test "only a press activates, and only what the person saw" (
   for (pause, event) in events {
     (lit, deadline) = (person.scanner.highlight(), person.scanner.deadline())
     outcome = person.act(pause, event)
-    meant = if just_left is some((earlier, moved)) and person.now - moved < timing.grace {
+    meant = if just_left is some((earlier, moved)) and person.now - moved < person.grace() {
       earlier
     } else {
       lit
@@ -140,10 +74,11 @@ test "every key of a full keyboard can be chosen, on time or late" {
     is_enabled: i % 10 != 3,
   })
 
-  setup = Setup { keys, layout: each(1, 2, 3), passes: each(1, 2) }
+  pace = Pace { grace: 5, spare: 14, first_pause: 10 }
+  setup = Setup { keys, layout: each(1, 2, 3, 4), order: :by_usage, passes: each(1, 2), pace }
   is_late = each(false, true)
   var person = setup.person()
-  for control in setup.enabled() { _ = person.choose(control.id, is_late) }
+  for control in person.enabled() { _ = person.choose(control.id, is_late) }
 }
 
 test "the last of 20,000 controls can be chosen, whether they're spread out or in a pile" {
@@ -153,7 +88,6 @@ test "the last of 20,000 controls can be chosen, whether they're spread out or i
     bounds: Rect { x: i % 200 * spacing, y: i / 200 * spacing, width: 1, height: 1 },
   })
 
-  scanner = Scanner(controls, Settings { layout: :groups(2), timing })
-  var person = Person { scanner, now: Clock.monotonic() }
-  expect person.choose("19999", false) <= 32
+  var person = Person(controls, Settings { layout: :groups(2) })
+  expect person.choose("19999") <= 32
 }

@@ -1,0 +1,110 @@
+// Screens, settings and people for the tests to draw.
+import switchscan { Control, Layout, Order, Outcome, Rect, Scanner, Settings, Switch, Timing }
+
+type Place = Int where 0 <= it <= 6
+type Few = Int where 1 <= it <= 3
+type Shape = Int where 1 <= it <= 4
+type Brief = Int where 0 <= it <= 15
+
+// A time in milliseconds.
+pub type Pause = Int where 0 <= it <= 40
+
+pub data Key { x: Place, y: Place, width: Few, height: Few, uses: u8, is_enabled: Bool }
+
+pub fn Key.control(self, id: Str) -> Control {
+  Key { x, y, width, height, uses, is_enabled } = self
+  Control { id, bounds: Rect { x, y, width, height }, uses: Size(uses), is_enabled }
+}
+
+// Any valid timing, down to no grace, no first pause, or a grace that's nearly all of the dwell.
+pub data Pace { grace: Brief, spare: Brief, first_pause: Brief }
+
+fn Pace.timing(self) -> Timing {
+  Timing {
+    dwell: (@grace + @spare + 1) * 1ms,
+    first_pause: @first_pause * 1ms,
+    grace: @grace * 1ms,
+  }
+}
+
+pub data Setup { keys: List<Key>, layout: Shape, order: Order, passes: Few, pace: Pace? }
+
+pub fn Setup.controls(self) -> List<Control> {
+  List.filled_by(@keys.size, i => @keys[i].control("{i}"))
+}
+
+pub fn Setup.settings(self) -> Settings {
+  Settings {
+    layout: [Layout.linear, Layout.rows, Layout.groups(2), Layout.groups(3)][@layout - 1],
+    order: @order,
+    passes: @passes,
+    timing: @pace.map(pace => pace.timing()),
+  }
+}
+
+pub fn Setup.person(self) -> Person { Person(@controls(), @settings()) }
+
+pub type Event = tick | press(Switch)
+
+pub data Person {
+  scanner: Scanner,
+  controls: List<Control>,
+  settings: Settings,
+  now: MonotonicTime,
+}
+
+pub fn Person.new(controls: [Control], settings: Settings) -> Person {
+  Person { scanner: Scanner(controls, settings), controls, settings, now: Clock.monotonic() }
+}
+
+pub fn Person.enabled(self) -> List<Control> { @controls.filter(control => control.is_enabled) }
+
+pub fn Person.grace(self) -> Duration { @settings.timing?.grace else 0s }
+
+pub fn Person.act(edit self, pause: Pause, event: Event) -> Outcome {
+  @now += pause * 1ms
+  match event {
+    :tick => @scanner.tick(@now)
+    :press(switch) => @scanner.press(@now, switch)
+  }
+}
+
+// Waits for the highlight to move, or steps it if there's no timer.
+pub fn Person.pass(edit self) {
+  outcome = if @scanner.deadline() is some(deadline) {
+    @now = max(@now, deadline)
+    @scanner.tick(@now)
+  } else {
+    @scanner.press(@now, :next)
+  }
+
+  expect outcome.activated is none
+}
+
+// Chooses a control in a new scan, and returns how many turns of the highlight that took. Someone
+// who's late presses at the last moment of the grace period, if there is one, and someone who isn't
+// presses at the first moment after it.
+pub fn Person.choose(edit self, id: Str, is_late: Bool = false) -> Int {
+  expect @act(40, :press(:select)).activated is none
+  var steps = 0
+  loop {
+    expect @scanner.is_scanning()
+    steps += 1
+    if not @scanner.highlight().has(id) {
+      @pass()
+      continue
+    }
+
+    if is_late and @grace() > 0s {
+      @pass()
+      @now += @grace() - 1us
+    } else {
+      @now += @grace()
+    }
+
+    if @scanner.press(@now).activated is some(activated) {
+      expect activated == id
+      return steps
+    }
+  }
+}
