@@ -33,6 +33,7 @@
 - A press that's stamped before the last move is for the item just left, if the timer made that move
   and the press was made in that item's time. Any other such press is ignored during a scan.
 - Between scans, `select` and `next` start one, and `back` does nothing.
-- A turn never begins before the last move, even if the press or the `start` is stamped earlier.
+- A turn that a press or `start` begins dates from its stamp, so presses that queued up count as
+  if each had been handled at once. But a turn never begins before the last move.
 - Selecting an item whose controls have all been disabled or removed does nothing.
 - Ids have to be unique among disabled controls too.

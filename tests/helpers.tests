@@ -44,7 +44,19 @@ pub fn Setup.settings(self) -> Settings {
 
 pub fn Setup.person(self) -> Person { Person(@controls(), @settings()) }
 
-pub type Event = tick | press(Switch)
+pub type Input = tick | press(Switch)
+
+// The number in a control's id. There are few, so that changes often meet the same control.
+type Slot = Int where 0 <= it <= 5
+
+// `put` adds a control, or replaces the one that has its id.
+pub type Change = put(Slot, Key) | remove(Slot) | toggle(Slot) | use(Slot, u8) | disable_lit
+
+pub type Event =
+  | input(Input)
+  | wait                   // A tick at the deadline.
+  | queued(Switch, Pause)  // A press that was made this long ago.
+  | change(Change)
 
 pub data Person {
   scanner: Scanner,
@@ -59,13 +71,42 @@ pub fn Person.new(controls: [Control], settings: Settings) -> Person {
 
 pub fn Person.enabled(self) -> List<Control> { @controls.filter(control => control.is_enabled) }
 
+pub fn Person.can_use(self, id: Str) -> Bool { @enabled().any(control => control.id == id) }
+
 pub fn Person.grace(self) -> Duration { @settings.timing?.grace else 0s }
 
 pub fn Person.act(edit self, pause: Pause, event: Event) -> Outcome {
-  @now += pause * 1ms
+  @now = max(@now, if event is :wait { @scanner.deadline() else @now } else { @now + pause * 1ms })
   match event {
-    :tick => @scanner.tick(@now)
-    :press(switch) => @scanner.press(@now, switch)
+    :input(:tick) | :wait => @scanner.tick(@now)
+    :input(:press(switch)) => @scanner.press(@now, switch)
+    :queued(switch, age) => @scanner.press(@now - age * 1ms, switch)
+    :change(change) => {
+      @apply(change)
+      @scanner.update(@controls)
+    }
+  }
+}
+
+fn Person.apply(edit self, change: Change) {
+  match change {
+    :put(slot, key) => {
+      @controls.retain(control => control.id != "{slot}")
+      @controls.push(key.control("{slot}"))
+    }
+    :remove(slot) => @controls.retain(control => control.id != "{slot}")
+    :toggle(slot) => for edit control in @controls {
+      if control.id == "{slot}" { control.is_enabled = not control.is_enabled }
+    }
+    :use(slot, times) => for edit control in @controls {
+      if control.id == "{slot}" { control.uses += times }
+    }
+    :disable_lit => {
+      lit = @scanner.highlight()
+      for edit control in @controls {
+        if lit.has(control.id) { control.is_enabled = false }
+      }
+    }
   }
 }
 
@@ -85,7 +126,7 @@ pub fn Person.pass(edit self) {
 // who's late presses at the last moment of the grace period, if there is one, and someone who isn't
 // presses at the first moment after it.
 pub fn Person.choose(edit self, id: Str, is_late: Bool = false) -> Int {
-  expect @act(40, :press(:select)).activated is none
+  expect @act(40, :input(:press(:select))).activated is none
   var steps = 0
   loop {
     expect @scanner.is_scanning()

@@ -1,6 +1,6 @@
 // Tries the rules in NOTES.md from a person's side: all that these tests see is the highlight.
 import switchscan { Control, Highlight, Rect, Settings }
-import ./helpers { Event, Key, Pace, Pause, Person, Setup }
+import ./helpers { Event, Input, Key, Pace, Pause, Person, Setup }
 
 test "whatever came before, passing ends the scan, and then any control can be chosen" (
   setup: Setup,
@@ -26,12 +26,12 @@ test "the expected steps are those that a person takes" (setup: Setup) {
 
 test "only a press activates, and only what the person saw" (
   setup: Setup,
-  events: List<(Pause, Event)>,
+  events: List<(Pause, Input)>,
 ) {
   var person = setup.person(), just_left: (Highlight, MonotonicTime)? = none
   for (pause, event) in events {
     (lit, deadline) = (person.scanner.highlight(), person.scanner.deadline())
-    outcome = person.act(pause, event)
+    outcome = person.act(pause, :input(event))
     meant = if just_left is some((earlier, moved)) and person.now - moved < person.grace() {
       earlier
     } else {
@@ -50,16 +50,50 @@ test "only a press activates, and only what the person saw" (
   }
 }
 
-test "counts that keep changing make no difference to a scan" (
+// What was on the screen for a while.
+type Sight { from: MonotonicTime, until: MonotonicTime, lit: Highlight, enabled: List<Control> }
+
+// Whether this could have been a control's turn. One that's disabled has its turn in the dark.
+fn Sight.could_be_for(self, id: Str) -> Bool {
+  @lit == :control(id) or (@lit is :nothing and not @enabled.any(control => control.id == id))
+}
+
+test "however late a press is handled, it activates only the control whose turn it was" (
   setup: Setup,
   events: List<(Pause, Event)>,
 ) {
-  var steady = setup.person(), disturbed = setup.person(), controls = setup.controls()
-  expect steady.act(0, :press(:select)) == disturbed.act(0, :press(:select))
+  var person = setup.person(), sights = List<Sight>(), from = MonotonicTime.distant_past()
   for (pause, event) in events {
+    (lit, enabled) = (person.scanner.highlight(), person.enabled())
+    outcome = person.act(pause, event)
+    sights.push(Sight { from, until: person.now, lit, enabled })
+
+    // A scanner has no clock, so a turn that a press begins dates from that press's stamp. But it
+    // can't date from before the turn that it follows.
+    made = if event is :queued(_, age) { person.now - age * 1ms } else { person.now }
+    if event is not :change(_) and outcome.highlight != lit { from = max(from, made) }
+
+    id = outcome.activated else continue
+    expect event is :input(:press(:select)) | :queued(:select, _)
+    expect person.can_use(id)
+    expect sights.any(
+      sight => sight.could_be_for(id) and sight.from <= made <= sight.until + person.grace()
+    )
+  }
+}
+
+test "new counts and new controls make no difference to a scan" (
+  setup: Setup,
+  events: List<(Pause, Event, Key)>,
+) {
+  var steady = setup.person(), disturbed = setup.person()
+  begin = Event.input(:press(:select))
+  expect steady.act(0, begin) == disturbed.act(0, begin)
+  for i, (pause, event, key) in events {
     if not steady.scanner.is_scanning() { return }
-    controls[pause % controls.size].uses += 1000
-    _ = disturbed.scanner.update(controls)
+    disturbed.controls.push(key.control("new {i}"))
+    disturbed.controls[pause % disturbed.controls.size].uses += 1000
+    _ = disturbed.scanner.update(disturbed.controls)
     expect steady.act(pause, event) == disturbed.act(pause, event)
   }
 }
