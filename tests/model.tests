@@ -1,0 +1,165 @@
+// Compares a Scanner with a slow model of README.md and NOTES.md. The model shares only the
+// grouping with the real code, and hides the counts from that, since they mustn't affect it.
+import switchscan { Control, Highlight, Outcome, Settings, Switch }
+import ../scan/layout
+import ../scan/tree { Item }
+import ./helpers { Event, Pause, Setup }
+
+type Node { ids: List<Text>, uses: Int, inside: List<Node> = [] }
+
+fn node_for(item: Item, controls: [Control], settings: Settings) -> Node {
+  match item {
+    :control(lone) => Node {
+      ids: [lone.id],
+      uses: controls.sum(control => if control.id == lone.id { control.uses } else { 0 }),
+    }
+    :group(group) => {
+      var inside = group.items.map(inner => node_for(inner, controls, settings))
+      if settings.order is :by_usage { inside.sort_with((a, b) => a.uses > b.uses) }
+      Node { ids: inside.flat_map(node => node.ids), uses: inside.sum(node => node.uses), inside }
+    }
+  }
+}
+
+// A group that the scan is in. `turns` lists the place of the lit item, and of each one to come.
+type Level { nodes: List<Node>, turns: List<Int>, is_fresh: Bool = true }
+
+fn Level.new(nodes: [Node], first: Int, passes: Int) -> Level {
+  Level { nodes, turns: List.filled_by(passes * nodes.size, i => (first + i) % nodes.size) }
+}
+
+// The groups that the scan is in, from the outermost. Between scans there are none.
+type Position { levels: List<Level> = [] }
+
+fn Position.node(self) -> Node? { @levels.last().map(level => level.nodes[level.turns[0]]) }
+
+fn Position.leave(edit self, passes: Int) {
+  _ = @levels.pop()
+  if @levels.pop() is some(around) { @levels.push(Level(around.nodes, around.turns[0], passes)) }
+}
+
+fn Position.step(edit self, passes: Int) {
+  edit level = @levels[@levels.size - 1]
+  _ = level.turns.remove(0)
+  level.is_fresh = false
+  if level.turns.is_empty() { @leave(passes) }
+}
+
+type Model {
+  settings: Settings,
+  enabled: List<Control>,
+  position: Position = Position {},
+  moved: MonotonicTime = MonotonicTime.distant_past(),
+  // If the timer made the last move, where from, and the time from which presses were for that.
+  earlier: (Position, MonotonicTime)? = none,
+}
+
+fn Model.lit_in(self, node: Node) -> List<Text> {
+  node.ids.filter(id => @enabled.any(control => control.id == id))
+}
+
+fn Model.highlight(self) -> Highlight {
+  node = @position.node() else return :nothing
+  lit = @lit_in(node)
+  if lit.is_empty() { return :nothing }
+  if node.inside.is_empty() { :control(lit[0]) } else { :group(lit) }
+}
+
+fn Model.deadline(self) -> MonotonicTime? {
+  (level, timing) = (try @position.levels.last(), try @settings.timing)
+  is_first = level.is_fresh or level.turns[0] == 0
+  @moved + if is_first { timing.dwell + timing.first_pause } else { timing.dwell }
+}
+
+fn Model.outcome(self, activated: Text? = none) -> Outcome {
+  Outcome { highlight: @highlight(), activated, deadline: @deadline() }
+}
+
+// The time from which presses are for the lit item.
+fn Model.opens(self) -> MonotonicTime {
+  if @earlier is none { @moved } else { @moved + (@settings.timing?.grace else 0s) }
+}
+
+fn Model.go(edit self, position: Position, now: MonotonicTime) {
+  (@position, @moved, @earlier) = (position, max(@moved, now), none)
+}
+
+fn Model.start(edit self, now: MonotonicTime) {
+  var position = Position {}
+  if not @enabled.is_empty() {
+    unused = @enabled.map(control => Control { ..control, uses: 0 })
+    whole = node_for(layout.arrange(unused, @settings.layout), @enabled, @settings)
+    nodes = if whole.inside.is_empty() { [whole] } else { whole.inside }
+    position.levels.push(Level(nodes, 0, @settings.passes))
+  }
+
+  @go(position, now)
+}
+
+fn Model.tick(edit self, now: MonotonicTime) {
+  if @deadline() is some(due) and now >= due {
+    earlier = (@position, @opens())
+    @position.step(@settings.passes)
+    (@moved, @earlier) = (now, earlier)
+  }
+}
+
+// Returns the control that the press activates.
+fn Model.press(edit self, made: MonotonicTime, switch: Switch) -> Text? {
+  var position = Position {}
+  if made >= @opens() {
+    position = copy @position
+  } else if @earlier is some((was, from)) and made >= from {
+    position = copy was
+  }
+
+  node = position.node() else {
+    if @position.levels.is_empty() and switch is not :back { @start(made) }
+    return none
+  }
+
+  match switch {
+    :next => position.step(@settings.passes)
+    :back => position.leave(@settings.passes)
+    :select if @lit_in(node).is_empty() => return none
+    :select if node.inside.is_empty() => {
+      @go(Position {}, made)
+      return node.ids[0]
+    }
+    :select => position.levels.push(Level(node.inside, 0, @settings.passes))
+  }
+
+  @go(position, made)
+  none
+}
+
+// What the program does of its own accord before an event. Mostly it's nothing, so that scans last.
+type Interruption = Int where 0 <= it < 24
+const starting = 5
+const stopping = 6
+
+test "a scanner agrees with the model" (setup: Setup, events: List<(Interruption, Pause, Event)>) {
+  var person = setup.person()
+  var model = Model { settings: person.settings, enabled: person.enabled() }
+  for (interruption, pause, event) in events {
+    if interruption == starting {
+      model.start(person.now)
+      expect person.scanner.start(person.now) == model.outcome()
+    } else if interruption == stopping {
+      model.go(Position {}, model.moved)
+      expect person.scanner.stop() == model.outcome()
+    }
+
+    outcome = person.act(pause, event)
+    var activated: Text? = none
+    match event {
+      :input(:tick) | :wait => model.tick(person.now)
+      :input(:press(switch)) => activated = model.press(person.now, switch)
+      :queued(switch, age) => activated = model.press(person.now - age * 1ms, switch)
+      :change(_) => model.enabled = person.enabled()
+    }
+
+    expect outcome == model.outcome(activated)
+    expect person.scanner.is_scanning() == not model.position.levels.is_empty()
+  }
+}
