@@ -71,6 +71,12 @@ pub type Scanner {
       identical(after.whole(), before.whole())
     }
   }
+  // The person's settings last, and only `update` changes what the next scan goes through.
+  claim every pub method { identical(@settings, old @settings) }
+  claim every pub method except [update] {
+    identical(@plan, old @plan) and identical(@enabled, old @enabled)
+  }
+  claim if @settings.order is :by_usage and @plan is some(whole) { usage.is_most_used_first(whole) }
   // No turn is backdated to a time when something else was lit.
   claim every pub method { @since >= old @since }
 
@@ -85,6 +91,10 @@ pub fn Scanner.new(all: [Control], take chosen: Settings = Settings {}) -> Scann
     every id: Text { result.enabled.has(id) == controls.is_enabled_in(all, id) }
   }
 
+  claim if succeeds {
+    identical(result.settings, old chosen) and identical(result.plan, plan_for(all, old chosen))
+  }
+
   if chosen.problem() is some(problem) { fail problem }
   controls.check_ids(all)
   Scanner { plan: plan_for(all, chosen), enabled: controls.enabled_ids(all), settings: chosen }
@@ -97,6 +107,7 @@ pub fn Scanner.update(edit self, all: [Control]) -> Outcome fails DuplicateId {
   claim succeeds == controls.has_distinct_ids(all)
   claim if fails { identical(self, old self) }
   claim if succeeds { result.activated is none }
+  claim if succeeds { identical(@plan, plan_for(all, @settings)) }
   claim identical(self, Scanner { ..old self, plan: @plan, enabled: @enabled })
   claim if succeeds {
     every id: Text { @enabled.has(id) == controls.is_enabled_in(all, id) }
@@ -112,6 +123,17 @@ fn plan_for(all: [Control], chosen: Settings) -> Item? {
     if controls.is_enabled_in(all, id) { result is some(whole) and whole.copies(id) > 0 }
   }
 
+  // Every layout is reordered if the person chose that, and none is if they didn't.
+  spec offered = all.filter(control => control.is_enabled)
+  claim (result is none) == offered.is_empty()
+  claim if result is some(whole) {
+    match chosen.order {
+      :by_usage => identical(whole, usage.reorder(layout.arrange(offered, chosen.layout)))
+        and usage.is_most_used_first(whole)
+      :by_position => identical(whole, layout.arrange(offered, chosen.layout))
+    }
+  }
+
   enabled = all.filter(control => control.is_enabled)
   if enabled.is_empty() { return none }
   whole = layout.arrange(enabled, chosen.layout)
@@ -125,6 +147,7 @@ fn plan_for(all: [Control], chosen: Settings) -> Item? {
 pub fn Scanner.start(edit self, now: MonotonicTime) -> Outcome {
   claim result.highlight == @highlight() and result.deadline == @deadline()
   claim result.activated is none
+  claim identical(@cursor, @plan.map(whole => Cursor(whole))) and @left is none
 
   @move_to(@plan.map(whole => Cursor(whole)), now)
   @outcome()
@@ -161,6 +184,11 @@ pub fn Scanner.press(edit self, now: MonotonicTime, switch: Switch = :select) ->
   }
 
   claim if result.activated is some(id) { switch is :select and old @enabled.has(id) }
+
+  // Between scans, and once any grace period is over, a press begins the plan.
+  claim if old @cursor is none and now >= (old self).grace_end() and switch is not :back {
+    identical(@cursor, @plan.map(whole => Cursor(whole))) and result.activated is none
+  }
 
   cursor = @aimed_at(now) else {
     return if @is_scanning() or switch is :back { @outcome() } else { @start(now) }

@@ -204,6 +204,30 @@ test "frequent choices come first, unless the person wants a fixed order" {
   expect scanner.expected_steps() == steps
 }
 
+// Everything that's lit in a new scan, until the highlight has been once round the outermost group.
+fn Scanner.first_pass(edit self) -> Text {
+  var seen: List<Text> = [@start(ms(0)).lit()]
+  while @press(ms(0), :next).lit() != seen[0] { seen.push(@outcome().lit()) }
+  seen.join(" ")
+}
+
+test "the person's layout and order apply from the start, and after an update" {
+  (chosen, expected) = each(
+    (Settings { layout: :linear, order: :by_usage }, "h a b c d e f g"),
+    (Settings { layout: :linear, order: :by_position }, "a b c d e f g h"),
+    (Settings { layout: :rows, order: :by_usage }, "hefg abcd"),
+    (Settings { layout: :rows, order: :by_position }, "abcd efgh"),
+    (Settings { layout: :groups(2), order: :by_usage }, "hgcd abef"),
+    (Settings { layout: :groups(2), order: :by_position }, "abef cdgh"),
+  )
+
+  all = used(grid("abcd/efgh"), [0, 0, 0, 0, 0, 0, 0, 1])
+  var made = Scanner(all, chosen), updated = Scanner(grid("xy"), chosen)
+  _ = updated.update(all)
+  expect made.first_pass() == expected
+  expect updated.first_pass() == expected
+}
+
 test "new counts wait for the next scan" {
   var scanner = started("ab/cd", Settings { passes: 1 })
   expect scanner.update(used(grid("ab/cd"), [0, 0, 0, 9]))

@@ -4,6 +4,7 @@ import ./tree { Group, Item }
 // Puts the most used item first in every group. No other order of the same groups takes fewer steps
 // on average. Items that are used equally often stay in the order that they had.
 pub fn reorder(item: Item) -> Item {
+  claim is_most_used_first(result)
   claim total_steps(result) <= total_steps(item)
   claim total_uses(result) == total_uses(item)
   claim every id: Text { result.copies(id) == item.copies(id) }
@@ -16,6 +17,7 @@ pub fn reorder(item: Item) -> Item {
 
 fn most_used_first(items: [Item]) -> List<Item> {
   claim is_permutation(result, items)
+  claim has_falling_uses(result)
   claim turns_among(result.map(item => total_uses(item)))
     <= turns_among(items.map(item => total_uses(item)))
 
@@ -68,6 +70,18 @@ fn steps_for_all_uses(item: Item) -> i128 {
   }
 
   steps
+}
+
+// Whether no item comes before one that's used more, in this group or in any inside it.
+pub spec fn is_most_used_first(item: Item) -> Bool {
+  :group(group) = item else return true
+  has_falling_uses(group.items) and every inner in group.items { is_most_used_first(inner) }
+}
+
+spec fn has_falling_uses(items: [Item]) -> Bool {
+  every j in 0..items.size {
+    every i in 0..j { total_uses(items[i]) >= total_uses(items[j]) }
+  }
 }
 
 spec fn total_uses(item: Item) -> Int {
