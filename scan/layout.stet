@@ -12,11 +12,14 @@ type Axis = down | across
 // Returns one item that holds all the controls.
 pub fn arrange(controls: [Control], layout: Layout) -> Item {
   require controls.size > 0
-  claim every id: Text { result.copies(id) == copies_in(controls, id) }
+  claim is_permutation(result.controls(), controls)
+  claim every id: Text { result.copies(id) == copies_in(controls, id) } by {
+    tree.copies_are_counted(result, id)
+  }
 
   match layout {
     :linear => in_reading_order(controls)
-    :rows => Item.of(rows(controls).map(row => one_by_one(row)))
+    :rows => row_by_row(controls)
     :groups(most) => patches(controls, most)
   }
 }
@@ -25,17 +28,17 @@ fn patches(controls: [Control], most: Int) -> Item {
   require controls.size > 0, most >= 2
   claim terminates
   decreases controls.size
-  claim every id: Text { result.copies(id) == copies_in(controls, id) }
+  claim is_permutation(result.controls(), controls)
 
   if controls.size <= most { return in_reading_order(controls) }
   pieces = strips(controls)
   per_patch = pieces.size.ceil_div(most)
   var items = List<Item>(), from: Size = 0
   while from < pieces.size {
-    invariant every id: Text {
-      items.sum(item => item.copies(id)) == pieces[..from].sum(part => copies_in(part, id))
-    }
-
+    invariant is_permutation(
+      items.flat_map(item => item.controls()),
+      pieces[..from].flat_map(part => part),
+    )
     decreases pieces.size - from
 
     to = min(from + per_patch, pieces.size)
@@ -61,18 +64,30 @@ fn strips(controls: [Control]) -> List<List<Control>> {
   if down.size > 1 { down } else { controls.map(control => [control]) }
 }
 
+fn row_by_row(controls: [Control]) -> Item {
+  require controls.size > 0
+  claim is_permutation(result.controls(), controls)
+
+  parts = rows(controls)
+  items = parts.map(row => one_by_one(row))
+  proof flat_map_same(items, item => item.controls(), parts, part => part)
+  Item.of(items)
+}
+
 fn in_reading_order(controls: [Control]) -> Item {
   require controls.size > 0
-  claim every id: Text { result.copies(id) == copies_in(controls, id) }
+  claim is_permutation(result.controls(), controls)
 
   one_by_one(joined(rows(controls)))
 }
 
 fn one_by_one(controls: [Control]) -> Item {
   require controls.size > 0
-  claim every id: Text { result.copies(id) == copies_in(controls, id) }
+  claim identical(result.controls(), controls)
 
-  Item.of(controls.map(control => Item.control(control)))
+  items = controls.map(control => Item.control(control))
+  proof flat_map_same(items, item => item.controls(), controls, control => [control])
+  Item.of(items)
 }
 
 // The rows from top to bottom, each from left to right.
@@ -82,11 +97,7 @@ fn rows(controls: [Control]) -> List<List<Control>> {
   unsorted = lines(controls, :down)
   sorted = unsorted.map(row => row.sorted_by(control => control.bounds.x))
   prove every i in 0..sorted.size { is_permutation(sorted[i], unsorted[i]) }
-  prove every id: Text {
-    sorted.sum(part => copies_in(part, id)) == unsorted.sum(part => copies_in(part, id))
-  } by {
-    prove every i in 0..sorted.size { copies_in(sorted[i], id) == copies_in(unsorted[i], id) }
-  }
+  proof permutation_flat_map(sorted, unsorted, part => part)
 
   sorted
 }
@@ -119,9 +130,7 @@ fn lines(controls: [Control], axis: Axis) -> List<List<Control>> {
 
 fn joined(parts: [List<Control>]) -> List<Control> {
   claim result.size == parts.sum(part => part.size)
-  claim every id: Text {
-    copies_in(result, id) == parts.sum(part => copies_in(part, id))
-  }
+  claim identical(result, parts.flat_map(part => part))
 
   parts.flat_map(part => part)
 }
@@ -138,9 +147,7 @@ fn span(control: Control, axis: Axis) -> (Int, Size) {
 spec fn is_split_of(parts: [List<Control>], controls: [Control]) -> Bool {
   (every part in parts { part.size > 0 })
     and parts.sum(part => part.size) == controls.size
-    and every id: Text {
-      parts.sum(part => copies_in(part, id)) == copies_in(controls, id)
-    }
+    and is_permutation(parts.flat_map(part => part), controls)
 }
 
 proof fn some_parts_are_smaller(parts: [List<Control>], from: Int, to: Int) {

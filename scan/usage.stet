@@ -8,11 +8,15 @@ pub fn reorder(item: Item) -> Item {
   claim total_steps(result) <= total_steps(item)
   claim total_uses(result) == total_uses(item)
   claim every id: Text { result.copies(id) == item.copies(id) }
+  claim is_permutation(result.controls(), item.controls())
 
   :group(group) = item else return item
   items = group.items.map(inner => reorder(inner))
   prove items.map(inner => total_uses(inner)) == group.items.map(inner => total_uses(inner))
-  :group(Frozen.of(Group { items: most_used_first(items) }))
+  sorted = most_used_first(items)
+  proof permutation_flat_map(items, group.items, inner => inner.controls())
+  proof tree.shuffling_keeps_controls(sorted, items)
+  :group(Frozen.of(Group { items: sorted }))
 }
 
 fn most_used_first(items: [Item]) -> List<Item> {
