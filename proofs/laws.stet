@@ -1,29 +1,107 @@
 // Rules about several calls. Each function plays a person's part, and is only here for its claims.
 part of switchscan
 
-// Someone who selects whenever their control is lit, and otherwise waits or steps, activates it.
-fn choose(edit scanner: Scanner, id: Text, now: MonotonicTime) -> Text? {
+// Wherever the highlight is, someone who selects whenever their control is lit, and otherwise waits
+// or steps, activates it. If the scan ends first, they press to begin one more.
+fn choose(edit scanner: Scanner, id: Text) -> Text? {
   claim terminates
   claim if old scanner.enabled.has(id) { result == id }
 
   if not scanner.enabled.has(id) { return none }
-  _ = scanner.start(now)
+  if pass_until_lit(edit scanner, id) is some(activated) { return activated }
+  if select(edit scanner).activated is some(activated) { return activated }
+  follow(edit scanner, id).activated
+}
+
+// Passes until the control is lit or the scan ends, and returns anything that was activated.
+fn pass_until_lit(edit scanner: Scanner, id: Text) -> Text? {
+  proved require scanner.enabled.has(id)
+  claim terminates
+  claim result is none and (scanner.highlight().has(id) or not scanner.is_scanning())
+  claim scanner.enabled.has(id)
+
+  // A wrong group never costs the scan: from inside one, or just out of it, every control comes up.
+  claim if old scanner.cursor is some(from)
+      and (from.outer is not none or from.at == from.first)
+      and Item.group(from.whole()).copies(id) > 0 {
+    scanner.highlight().has(id)
+  }
+
+  spec passes = scanner.settings.passes
+  spec was_coming = is_coming(scanner.cursor, id)
+  while scanner.is_scanning() and not scanner.highlight().has(id) {
+    invariant scanner.enabled.has(id) and scanner.settings.passes == passes
+    invariant if was_coming { is_coming(scanner.cursor, id) }
+    decreases (
+      depth(scanner.cursor),
+      if scanner.cursor is some(here) { turns_left(here, passes) } else { 0 },
+    )
+
+    here = copy scanner.cursor else return none
+    proof next_takes_a_turn(here, scanner.settings.passes)
+    proof next_skips_nothing(here, scanner.settings.passes, id)
+    if pass(edit scanner).activated is some(activated) { return activated }
+  }
+
+  none
+}
+
+// Whether the control is sure to be lit before this scan ends.
+spec fn is_coming(position: Cursor?, id: Str) -> Bool {
+  here = position else return false
+  if here.outer is not none { return Item.group(here.whole()).copies(id) > 0 }
+  any i in 0..here.group.items.size {
+    here.group.items[i].copies(id) > 0
+      and if here.at < here.first {
+        here.at <= i < here.first
+      } else {
+        i >= here.at or i < here.first
+      }
+  }
+}
+
+proof fn next_skips_nothing(here: Cursor, passes: Passes, id: Text) {
+  claim if is_coming(here, id) and here.item().copies(id) == 0 { is_coming(here.next(passes), id) }
+}
+
+spec fn depth(position: Cursor?) -> Int {
+  here = position else return 0
+  here.depth()
+}
+
+type Choice { activated: Text?, turns: Int }
+
+// Follows a control from the first turn in a group that holds it, and counts the turns.
+fn follow(edit scanner: Scanner, id: Text) -> Choice {
+  proved require scanner.enabled.has(id)
+  proved require scanner.cursor is some(here)
+    and here.at == 0
+    and here.first == 0
+    and Item.group(here.group).copies(id) > 0
+  claim terminates
+  claim result.activated == id
+  claim result.turns == steps_left(old scanner.cursor, id)
+
+  spec steps = steps_left(scanner.cursor, id)
+  var turns = 0
   loop {
     invariant scanner.enabled.has(id)
     invariant scanner.cursor is some(here)
       and here.first == 0
-      and here.group.items[here.at..].sum(item => item.copies(id)) > 0
-    decreases items_ahead(scanner.cursor)
+      and usage.place_of(here.group.items, id) is some(place)
+      and here.at <= place
+    invariant turns + steps_left(scanner.cursor, id) == steps
+    decreases steps_left(scanner.cursor, id)
 
     spec before = scanner.cursor
-    proof moving_on_leaves_fewer(before)
+    turns += 1
     if scanner.highlight().has(id) {
-      if scanner.press(scanner.grace_end()).activated is some(activated) { return activated }
+      if select(edit scanner).activated is some(activated) { return Choice { activated, turns } }
 
       // A press that activates nothing goes into the group.
       prove before is some(was) and identical(scanner.cursor, was.enter())
     } else {
-      _ = pass(edit scanner)
+      if pass(edit scanner).activated is some(activated) { return Choice { activated, turns } }
 
       // The control is further on in this group, so the highlight doesn't wrap around.
       prove before is some(was)
@@ -34,32 +112,13 @@ fn choose(edit scanner: Scanner, id: Text, now: MonotonicTime) -> Text? {
   }
 }
 
-spec fn items_ahead(position: Cursor?) -> Int {
-  claim result >= 0
-
+spec fn steps_left(position: Cursor?, id: Str) -> Int {
   here = position else return 0
-  here.group.items[here.at..].sum(item => item_count(item))
+  usage.steps_to(Item.group(here.group), id) - here.at
 }
 
-proof fn moving_on_leaves_fewer(position: Cursor?) {
-  claim if position is some(here) {
-    items_ahead(position)
-      == item_count(here.item()) + here.group.items[here.at + 1..].sum(item => item_count(item))
-  }
-
-  claim if position is some(here) and here.enter() is some(inside) {
-    items_ahead(inside) < items_ahead(position)
-  }
-}
-
-spec fn item_count(item: Item) -> Int {
-  claim result >= 1
-
-  match item {
-    :control(_) => 1
-    :group(group) => 1 + group.items.sum(inner => item_count(inner))
-  }
-}
+// Selects what's lit, as soon as any grace period is over.
+fn select(edit scanner: Scanner) -> Outcome { scanner.press(scanner.grace_end()) }
 
 // Someone who only waits, or only steps, is back outside the group within their passes over it.
 // Returns how many turns of the highlight that took, or none if something was activated.

@@ -14,6 +14,8 @@ pub type Cursor {
 } where at < group.items.size and first < group.items.size and passes_done >= 0
   // Backing out always lands on the group that was left, where a stray press activates nothing.
   claim if @outer is some(around) { identical(around.item(), Item.group(@group)) }
+  // From there, every item around it comes up again, for all of the passes.
+  claim if @outer is some(around) { around.first == around.at and around.passes_done == 0 }
 
 // Begins a scan of everything in an item.
 pub fn Cursor.new(whole: Item) -> Cursor {
@@ -57,4 +59,11 @@ pub fn Cursor.next(self, passes: Passes) -> Cursor? {
 // The outermost group, which holds the whole order of this scan.
 pub spec fn Cursor.whole(self) -> Frozen<Group> {
   if @outer is some(around) { around.whole() } else { @group }
+}
+
+// How many groups the scan is in.
+pub spec fn Cursor.depth(self) -> Int {
+  claim result >= 1
+
+  if @outer is some(around) { around.depth() + 1 } else { 1 }
 }

@@ -105,6 +105,19 @@ pub spec fn total_steps(item: Item) -> Int {
   }
 }
 
+// The steps that it takes inside this item to choose one control.
+pub spec fn steps_to(item: Item, id: Str) -> Int {
+  claim result >= 0
+
+  :group(group) = item else return 0
+  place = place_of(group.items, id) else return 0
+  place + 1 + steps_to(group.items[place], id)
+}
+
+pub spec fn place_of(items: [Item], id: Str) -> Int? {
+  items.find_where(item => item.copies(id) > 0)
+}
+
 // In a group, each use of the nth item takes n turns.
 spec fn turns_among(counts: [Int]) -> Int {
   last = counts.last() else return 0

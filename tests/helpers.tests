@@ -122,11 +122,15 @@ pub fn Person.pass(edit self) {
   expect outcome.activated is none
 }
 
-// Chooses a control in a new scan, and returns how many turns of the highlight that took. Someone
-// who's late presses at the last moment of the grace period, if there is one, and someone who isn't
-// presses at the first moment after it.
+// Chooses a control in a new scan, and returns how many turns of the highlight that took.
 pub fn Person.choose(edit self, id: Str, is_late: Bool = false) -> Int {
   expect @act(40, :input(:press(:select))).activated is none
+  @follow(id, is_late)
+}
+
+// Chooses a control in the scan that's under way. Someone who's late presses at the last moment of
+// the grace period, if there is one, and someone who isn't presses at the first moment after it.
+pub fn Person.follow(edit self, id: Str, is_late: Bool) -> Int {
   var steps = 0
   loop {
     expect @scanner.is_scanning()

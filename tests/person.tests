@@ -13,6 +13,52 @@ test "whatever came before, passing ends the scan, and then any control can be c
   for control in person.enabled() { _ = person.choose(control.id, is_late) }
 }
 
+test "from the middle of a scan, any control can be chosen in that scan or the next" (
+  setup: Setup,
+  events: List<(Pause, Event)>,
+) {
+  is_late = each(false, true)
+  var earlier = setup.person()
+  for (pause, event) in events { _ = earlier.act(pause, event) }
+  for control in earlier.enabled() {
+    var person = copy earlier
+    while person.scanner.is_scanning() and not person.scanner.highlight().has(control.id) {
+      person.pass()
+    }
+
+    _ = if person.scanner.is_scanning() {
+      person.follow(control.id, is_late)
+    } else {
+      person.choose(control.id, is_late)
+    }
+  }
+}
+
+test "after wrong groups, any control can be chosen in the same scan" {
+  keys = List.filled_by(12, i => Key {
+    x: i % 4,
+    y: i / 4,
+    width: 1,
+    height: 1,
+    uses: u8(i % 5),
+    is_enabled: true,
+  })
+
+  pace = Pace { grace: 5, spare: 14, first_pause: 10 }
+  setup = Setup { keys, layout: each(2, 3, 4), order: :by_usage, passes: 1, pace }
+  var person = setup.person()
+  _ = person.act(0, :input(:press(:select)))
+
+  // With one pass, the group that's skipped on the way in comes up again only by backing out.
+  for _ in 0..each(1, 2) {
+    person.pass()
+    if person.scanner.highlight() is :group(_) { _ = person.act(5, :input(:press(:select))) }
+  }
+
+  if each(false, true) { _ = person.act(5, :input(:press(:back))) }
+  _ = person.follow("{each(0..12)}", each(false, true))
+}
+
 test "the expected steps are those that a person takes" (setup: Setup) {
   var person = setup.person(), steps = 0, uses = 0
   for control in person.enabled() {
