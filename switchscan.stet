@@ -5,7 +5,7 @@
 
 pub module
 
-part proofs/laws
+part proofs/laws, proofs/steps
 
 import ./scan/controls
 import ./scan/cursor { Cursor, Passes }

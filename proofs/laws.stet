@@ -80,6 +80,8 @@ fn follow(edit scanner: Scanner, id: Text) -> Choice {
     and Item.group(here.group).copies(id) > 0
   claim terminates
   claim result.activated == id
+  claim identical(scanner.plan, old scanner.plan)
+    and identical(scanner.enabled, old scanner.enabled)
   claim result.turns == steps_left(old scanner.cursor, id)
 
   spec steps = steps_left(scanner.cursor, id)

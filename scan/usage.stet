@@ -1,9 +1,13 @@
 // Puts frequent choices within quicker reach.
+part proofs/weighting
+
+import ./controls { Control }
 import ./tree { Group, Item }
 
 // Puts the most used item first in every group. No other order of the same groups takes fewer steps
 // on average. Items that are used equally often stay in the order that they had.
 pub fn reorder(item: Item) -> Item {
+  claim if item is :control(_) { identical(result, item) } else { result is :group(_) }
   claim is_most_used_first(result)
   claim total_steps(result) <= total_steps(item)
   claim total_uses(result) == total_uses(item)
@@ -112,6 +116,10 @@ pub spec fn steps_to(item: Item, id: Str) -> Int {
   :group(group) = item else return 0
   place = place_of(group.items, id) else return 0
   place + 1 + steps_to(group.items[place], id)
+}
+
+pub spec fn weighted_steps(whole: Item, all: [Control]) -> Int {
+  all.sum(control => control.uses * steps_to(whole, control.id))
 }
 
 pub spec fn place_of(items: [Item], id: Str) -> Int? {

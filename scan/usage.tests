@@ -1,4 +1,3 @@
-import ./controls { Control }
 import ./helpers { grid, outline, used }
 import ./layout { arrange }
 

@@ -70,6 +70,25 @@ test "the expected steps are those that a person takes" (setup: Setup) {
     == if uses == 0 { none } else { some(F64(steps) / F64(uses)) }
 }
 
+// How many steps each enabled control takes.
+fn Person.steps(edit self) -> List<Int> { @enabled().map(control => @choose(control.id)) }
+
+test "new counts never add steps, and move no key of someone who chose a fixed order" (
+  setup: Setup,
+  counts: [u8; 8],
+) {
+  var person = setup.person()
+  before = person.steps()
+  for i, edit control in person.controls { control.uses = Size(counts[i % counts.size]) }
+  _ = person.scanner.update(person.controls)
+  after = person.steps()
+
+  var saved = 0
+  for i, control in person.enabled() { saved += control.uses * (before[i] - after[i]) }
+  expect saved >= 0
+  if setup.order is :by_position { expect after == before }
+}
+
 test "only a press activates, and only what the person saw" (
   setup: Setup,
   events: List<(Pause, Input)>,
