@@ -106,6 +106,10 @@ pub fn Scanner.new(all: [Control], take chosen: Settings = Settings {}) -> Scann
 pub fn Scanner.update(edit self, all: [Control]) -> Outcome fails DuplicateId {
   claim succeeds == controls.has_distinct_ids(all)
   claim if fails { identical(self, old self) }
+  claim if succeeds {
+    result.highlight == @highlight() and result.deadline == @deadline()
+  }
+
   claim if succeeds { result.activated is none }
   claim if succeeds { identical(@plan, plan_for(all, @settings)) }
   claim identical(self, Scanner { ..old self, plan: @plan, enabled: @enabled })
@@ -155,7 +159,8 @@ pub fn Scanner.start(edit self, now: MonotonicTime) -> Outcome {
 
 // Ends the scan, and activates nothing.
 pub fn Scanner.stop(edit self) -> Outcome {
-  claim result.activated is none and not @is_scanning()
+  claim result == Outcome { highlight: :nothing, activated: none, deadline: none }
+  claim not @is_scanning() and @left is none
 
   @move_to(none, @since)
   @outcome()
@@ -166,6 +171,11 @@ pub fn Scanner.stop(edit self) -> Outcome {
 pub fn Scanner.tick(edit self, now: MonotonicTime) -> Outcome {
   claim result.highlight == @highlight() and result.deadline == @deadline()
   claim result.activated is none
+  claim if old @cursor is some(from) and (old self).deadline() is some(due) and now >= due {
+    identical(@cursor, from.next(@settings.passes)) and @since == now
+  } else {
+    identical(self, old self)
+  }
 
   if @cursor is some(cursor) and @deadline() is some(deadline) and now >= deadline {
     @move_to(cursor.next(@settings.passes), now, Turn { cursor, from: @grace_end() })
@@ -184,6 +194,16 @@ pub fn Scanner.press(edit self, now: MonotonicTime, switch: Switch = :select) ->
   }
 
   claim if result.activated is some(id) { switch is :select and old @enabled.has(id) }
+
+  // Without a move by the timer, a press from before this turn activates nothing.
+  claim if old @left is none and now < old @since { result.activated is none }
+
+  // A press that takes effect ends the grace period, so it can't be used twice.
+  claim @left is none or (identical(self, old self) and result.activated is none)
+
+  claim if old @cursor is some(from) and now >= (old self).grace_end() and switch is :back {
+    identical(@cursor, from.leave())
+  }
 
   // Between scans, and once any grace period is over, a press begins the plan.
   claim if old @cursor is none and now >= (old self).grace_end() and switch is not :back {
@@ -229,6 +249,15 @@ pub fn Scanner.highlight(self) -> Highlight {
 }
 
 pub fn Scanner.deadline(self) -> MonotonicTime? {
+  claim (result is not none) == (@is_scanning() and @settings.timing is not none)
+
+  // Every item gets its full time, and some of that is clear of the last one's grace period.
+  claim if result is some(due) and due < MonotonicTime.distant_future() {
+    @settings.timing is some(pace)
+      and pace.dwell <= due - @since <= pace.dwell + pace.first_pause
+      and @grace_end() < due
+  }
+
   cursor = try @cursor
   timing = try @settings.timing
   @since + timing.dwell + if cursor.is_at_first_item() { timing.first_pause } else { 0s }

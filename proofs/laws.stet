@@ -189,20 +189,22 @@ fn pass(edit scanner: Scanner) -> Outcome {
 
 // The timer moves the highlight at `moved`, and the person selects at `pressed`. Within the grace
 // period they get the control or the group that was lit before, and after it the one that's lit
-// now.
+// now. A press that waited in a queue counts like a late one if it was made in the earlier item's
+// time, and activates nothing if it's older than that.
 fn press_after_move(edit scanner: Scanner, moved: MonotonicTime, pressed: MonotonicTime) -> Bool {
   claim result
 
   (timing, deadline) =
     (scanner.settings.timing else return true, scanner.deadline() else return true)
-  if not (deadline <= moved <= pressed and moved + timing.grace < MonotonicTime.distant_future()) {
+  if not (deadline <= moved and moved + timing.grace < MonotonicTime.distant_future()) {
     return true
   }
 
   before = copy scanner
   _ = scanner.tick(moved)
-  seen = if pressed - moved < timing.grace { before } else { copy scanner }
+  seen = if pressed - moved < timing.grace { copy before } else { copy scanner }
   activated = scanner.press(pressed).activated
+  if pressed < before.grace_end() { return activated is none }
   match seen.highlight() {
     :nothing => activated is none
     :control(id) => activated == id

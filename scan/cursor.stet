@@ -44,6 +44,9 @@ pub fn Cursor.enter(self) -> Cursor? {
 // Backs out of this group, which is then highlighted as a whole. Returns none if that ends the
 // scan.
 pub fn Cursor.leave(self) -> Cursor? {
+  claim (result is none) == (@outer is none)
+  claim if result is some(around) { identical(around.item(), Item.group(@group)) }
+
   outer = try @outer
   outer.value
 }
