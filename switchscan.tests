@@ -73,7 +73,7 @@ test "with nothing enabled, there's nothing to scan" {
 
 test "bad settings and repeated ids are refused" {
   expect Scanner([], Settings { layout: :groups(1) }) fails :group_size
-  expect Scanner([], Settings { passes: 0 }) fails :passes
+  expect Scanner([], Settings { passes: each(0, -1) }) fails :passes
   expect Scanner([], Settings { timing: Timing { dwell: 0s } }) fails :dwell
   expect Scanner([], Settings { timing: Timing { first_pause: -1ms } }) fails :first_pause
   expect Scanner([], Settings { timing: Timing { grace: each(-1ms, 1s) } }) fails :grace
@@ -96,6 +96,15 @@ test "a press within the grace period is for the item just left" {
   var scanner = started("abc")
   moved = scanner.wait(1)
   expect scanner.press(moved + late).activated == expected
+}
+
+test "the longest times and the most passes work too" {
+  forever = Duration.from_ms(Int.max_value())
+  timing = Timing { dwell: forever, first_pause: forever, grace: forever - 1us }
+  var scanner = started("ab/cd", Settings { timing, passes: Int.max_value() })
+  expect scanner.deadline() == MonotonicTime.distant_future()
+  expect scanner.press(ms(1), :next).lit() == "cd" and scanner.press(ms(2), :next).lit() == "ab"
+  expect scanner.press(ms(3)).lit() == "a" and scanner.press(ms(4)).activated == "a"
 }
 
 test "with no grace, a press is for the item that's lit" {

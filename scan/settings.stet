@@ -37,6 +37,12 @@ BadSetting is Shown {
 }
 
 pub fn Settings.problem(self) -> BadSetting? {
+  // Nothing is refused that a person could scan with, however slow or patient they need it to be.
+  claim (result is none)
+    == (@passes >= 1
+      and (if @layout is :groups(most) { most >= 2 })
+      and if @timing is some(pace) { 0s <= pace.grace < pace.dwell and pace.first_pause >= 0s })
+
   if @layout is :groups(most) and most < 2 { return :group_size }
   if @passes < 1 { return :passes }
   timing = try @timing
