@@ -41,6 +41,40 @@ test "a layout has each control once" (first: Rect, others: List<Rect>) {
   expect arranged.ids().sorted() == controls.map(control => control.id).sorted()
 }
 
+type Small = Int where 0 <= it <= 9
+type Spot { x: Small, y: Small, width: Small, height: Small }
+
+fn numbered(spots: [Spot]) -> List<Control> {
+  List.filled_by(
+    spots.size,
+    i => at("{i}", spots[i].x, spots[i].y, spots[i].width, spots[i].height),
+  )
+}
+
+fn ids_by_line(parts: [List<Control>]) -> List<List<Text>> {
+  parts.map(line => line.map(control => control.id))
+}
+
+test "a row ends at a control whose top is below the middle of any in it" (spots: List<Spot>) {
+  var expected = List<List<Control>>(), row = List<Control>()
+  for control in numbered(spots).sorted_by(control => control.bounds.y) {
+    top = F64(control.bounds.y)
+    if row.any(other => top > F64(other.bounds.y) + F64(other.bounds.height) / 2.0) {
+      expected.push(replace(edit row, []))
+    }
+
+    row.insert(row.count(other => other.bounds.x <= control.bounds.x), control)
+  }
+
+  if not row.is_empty() { expected.push(row) }
+  expect ids_by_line(rows(numbered(spots))) == ids_by_line(expected)
+}
+
+test "columns are found in the same way as rows" (spots: List<Spot>) {
+  turned = spots.map(spot => Spot { x: spot.y, y: spot.x, width: spot.height, height: spot.width })
+  expect ids_by_line(lines(numbered(spots), :across)) == ids_by_line(lines(numbered(turned), :down))
+}
+
 test "groups are compact patches of the screen" {
   expect outline(arrange(grid("abcd/efgh"), :groups(2))) == "(((a b) (e f)) ((c d) (g h)))"
   expect outline(arrange(grid("abcdef/ghijkl"), :groups(4))) == "((a b g h) (c d i j) (e f k l))"
