@@ -30,7 +30,6 @@ fn pass_until_lit(edit scanner: Scanner, id: Text) -> Text? {
   spec passes = scanner.settings.passes
   spec was_coming = is_coming(scanner.cursor, id)
   while scanner.is_scanning() and not scanner.highlight().has(id) {
-    invariant scanner.enabled.has(id) and scanner.settings.passes == passes
     invariant if was_coming { is_coming(scanner.cursor, id) }
     decreases (
       depth(scanner.cursor),

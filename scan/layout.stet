@@ -85,9 +85,7 @@ fn one_by_one(controls: [Control]) -> Item {
   require controls.size > 0
   claim identical(result.controls(), controls)
 
-  items = controls.map(control => Item.control(control))
-  proof flat_map_same(items, item => item.controls(), controls, control => [control])
-  Item.of(items)
+  Item.of(controls.map(control => Item.control(control)))
 }
 
 // The rows from top to bottom, each from left to right.
@@ -96,7 +94,6 @@ fn rows(controls: [Control]) -> List<List<Control>> {
 
   unsorted = lines(controls, :down)
   sorted = unsorted.map(row => row.sorted_by(control => control.bounds.x))
-  prove every i in 0..sorted.size { is_permutation(sorted[i], unsorted[i]) }
   proof permutation_flat_map(sorted, unsorted, part => part)
 
   sorted

@@ -84,7 +84,10 @@ pub proof fn shuffling_keeps_controls(items: [Item], others: [Item]) {
     items.flat_map(item => item.controls()).count_of(control)
       == others.flat_map(item => item.controls()).count_of(control)
   } by {
+    // Each side is a sum over its items, and a sum doesn't depend on their order.
     counts_add_up(items, control)
+
+    // The prover can do without this half, but a reader would miss it.
     counts_add_up(others, control)
   }
 }

@@ -30,7 +30,6 @@ proof fn steps_add_up_inside(item: Item) {
       weighted_steps(inner, inner.controls()) == total_steps(inner)
         and inner.controls().sum(control => control.uses) == total_uses(inner)
     } by {
-      prove every id: Text { inner.copies(id) <= item.copies(id) }
       steps_add_up_inside(inner)
     }
 
