@@ -152,6 +152,7 @@ pub fn Scanner.start(edit self, now: MonotonicTime) -> Outcome {
   claim result.highlight == @highlight() and result.deadline == @deadline()
   claim result.activated is none
   claim identical(@cursor, @plan.map(whole => Cursor(whole))) and @left is none
+  claim @since == max(now, old @since)
 
   @move_to(@plan.map(whole => Cursor(whole)), now)
   @outcome()
@@ -198,8 +199,9 @@ pub fn Scanner.press(edit self, now: MonotonicTime, switch: Switch = :select) ->
   // Without a move by the timer, a press from before this turn activates nothing.
   claim if old @left is none and now < old @since { result.activated is none }
 
-  // A press that takes effect ends the grace period, so it can't be used twice.
-  claim @left is none or (identical(self, old self) and result.activated is none)
+  // A press that takes effect begins a full turn, and ends the grace period that it may have used.
+  claim (@since == max(now, old @since) and @left is none)
+    or (identical(self, old self) and result.activated is none)
 
   claim if old @cursor is some(from) and now >= (old self).grace_end() and switch is :back {
     identical(@cursor, from.leave())

@@ -261,6 +261,14 @@ test "a control that's disabled during a scan keeps its turn, but can't be chose
   expect scanner.press(ms(2000)).activated == "b"
 }
 
+test "a control that's enabled again can be chosen at once, even by a late press" {
+  var scanner = started("abc")
+  _ = scanner.update(grid("bc"))
+  moved = scanner.wait(1)
+  _ = scanner.update(grid("abc"))
+  expect scanner.press(moved + 50ms).activated == "a"
+}
+
 test "a group lights only what's left of it, and can't be entered once that's nothing" {
   var scanner = started("ab/cd")
   expect scanner.update(grid("bx/cd")).highlight == :group(["b"])
