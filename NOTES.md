@@ -36,4 +36,6 @@
 - A turn that a press or `start` begins dates from its stamp, so presses that queued up count as
   if each had been handled at once. But a turn never begins before the last move.
 - Selecting an item whose controls have all been disabled or removed does nothing.
+- A control that's enabled again in the scan that it was disabled in can be selected again at once,
+  even by a late press for a turn that it had in the dark.
 - Ids have to be unique among disabled controls too.

@@ -62,22 +62,43 @@ Every press that you pass counts, so filter out a switch's bounce and key repeat
 
 ## What's proved
 These hold for any controls, settings and times, in calls that return. The rules that take several
-calls are in proofs/laws.stet.
-- **Every enabled control is reachable.** Someone who begins a scan, selects whenever their control
-  is lit and otherwise waits or steps, activates that control.
+calls are in proofs/laws.stet and proofs/steps.stet. The person in them selects once any grace
+period is over, unless it says otherwise, and the controls don't change while they're choosing one.
+- **Every enabled control is reachable,** wherever the highlight is. Someone who selects whenever
+  their control is lit, and otherwise waits or steps, activates it in this scan or the next. From
+  inside a wrong group, or just out of one, they don't need the next, unless the control was added or
+  enabled after this one began.
 - **Every group can be left.** Someone who only waits, or only steps, is back on the group itself
-  within their passes over it, with nothing activated. From the outermost group, the scan ends.
-- **Reordering by usage never adds steps.** Weighted by usage, the order that it returns takes no
-  more steps than the one that it was given, and has the same controls.
+  within their passes over it, with nothing activated. The back switch does that at once. From the
+  outermost group, the scan ends.
+- **Reordering by usage never adds steps.** Someone who chooses each enabled control as often as
+  it's been used, each time in a new scan, takes no more turns than they would with `:by_position`.
+- **A scanner keeps to the person's settings,** when it's made and after each `update`. A new scan
+  goes through the groups of their layout. With `:by_usage`, the most used item is first in every
+  group, and with `:by_position` the layout isn't reordered.
 - **A scan keeps its order** until it ends or you call `start`. `update` doesn't move the highlight.
 - **A press within the grace period selects the item just left,** and a later one selects the item
-  that's lit. This leaves out a grace period that runs to the end of the clock's range.
+  that's lit. One that's stamped before the timer's last move selects the item just left if it was
+  made in that item's time. Any other that's stamped before the last move activates nothing.
+- **The timer gives each turn the dwell,** plus at most the first pause, which outlasts the grace
+  period of the turn before. No turn is dated before the one that it follows.
 - **Only the select switch activates, and only a control that's enabled.**
+- **Only a repeated id or a bad setting is refused,** and a refused `update` changes nothing.
+
+The rules for the grace period and the length of a turn leave out one that runs to the end of the
+clock's range.
 
 ## What's only tested
-- That the steps in that proof are the ones that a person takes, that a scanner applies the order,
-  and that it's no worse than the order from earlier counts.
-- Which controls share a row or a patch, and how long each item is lit.
-- The back switch, and presses that are stamped before the highlight's last move.
+- Which controls share a row or a patch, their order by position, and that counts don't affect
+  either. So it's only tested that new counts move no key under `:by_position`.
+- That the order from new counts is no worse than the one from earlier counts, and that items which
+  are used equally stay in order of position.
+- That `expected_steps()` is the mean that a person takes.
+- Which items get the first pause, and the order of the ids in a lit group.
+- What `:next` and `:back` do when they're late or were queued, apart from activating nothing.
+
+tests/model.tests compares every call's outcome with a plain model, and tests/person.tests tries the
+rules from a person's side. Both draw the screen, the settings, the timing, queued presses, and
+controls that are added, removed or disabled during a scan.
 
 Indexes and arithmetic that aren't proved safe are checked at run time.
