@@ -261,12 +261,21 @@ test "a control that's disabled during a scan keeps its turn, but can't be chose
   expect scanner.press(ms(2000)).activated == "b"
 }
 
-test "a control that's enabled again can be chosen at once, even by a late press" {
+test "a control that's enabled again in its turn can be chosen, on time or late" {
   var scanner = started("abc")
   _ = scanner.update(grid("bc"))
+  expect scanner.update(grid("abc")).lit() == "a"
+  made = if each(false, true) { scanner.wait(1) + 50ms } else { ms(500) }
+  expect scanner.press(made).activated == "a"
+}
+
+test "a late press doesn't select what had its turn in the dark, even if it's enabled again" {
+  (picture, without_first) = each(("abc", "bc"), ("ab/cd", "cd"))
+  var scanner = started(picture)
+  expect scanner.update(grid(without_first)).highlight == :nothing
   moved = scanner.wait(1)
-  _ = scanner.update(grid("abc"))
-  expect scanner.press(moved + 50ms).activated == "a"
+  unchanged = scanner.update(grid(picture))
+  expect scanner.press(moved + each(-500ms, 50ms)) == unchanged
 }
 
 test "a group lights only what's left of it, and can't be entered once that's nothing" {
