@@ -189,8 +189,14 @@ fn pass(edit scanner: Scanner) -> Outcome {
 // The timer moves the highlight at `moved`, and the person selects at `pressed`. Within the grace
 // period they get the control or the group that was lit before, and after it the one that's lit
 // now. A press that waited in a queue counts like a late one if it was made in the earlier item's
-// time, and activates nothing if it's older than that.
-fn press_after_move(edit scanner: Scanner, moved: MonotonicTime, pressed: MonotonicTime) -> Bool {
+// time, and activates nothing if it's older than that. The controls may change between the move and
+// the press, but that can only take away what the person saw, and never add to it.
+fn press_after_move(
+  edit scanner: Scanner,
+  moved: MonotonicTime,
+  changed: List<Control>?,
+  pressed: MonotonicTime,
+) -> Bool {
   claim result
 
   (timing, deadline) =
@@ -201,12 +207,19 @@ fn press_after_move(edit scanner: Scanner, moved: MonotonicTime, pressed: Monoto
 
   before = copy scanner
   _ = scanner.tick(moved)
-  seen = if pressed - moved < timing.grace { copy before } else { copy scanner }
+  if changed is some(all) {
+    _ = scanner.update(all) catch _ {}
+  }
+
+  after = copy scanner
+  seen = if pressed - moved < timing.grace { copy before } else { copy after }
   activated = scanner.press(pressed).activated
   if pressed < before.grace_end() { return activated is none }
   match seen.highlight() {
-    :nothing => activated is none
-    :control(id) => activated == id
-    :group(_) => activated is none and seen.cursor is some(was) and scanner.cursor == was.enter()
+    :control(id) if after.enabled.has(id) => activated == id
+    :group(_) if seen.cursor is some(was) and after.offers(was.item()) =>
+      activated is none and scanner.cursor == was.enter()
+    // Nothing is selected, though between scans the press begins one.
+    else => activated is none and (scanner.cursor == after.cursor or not seen.is_scanning())
   }
 }

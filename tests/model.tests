@@ -50,8 +50,9 @@ type Model {
   enabled: List<Control>,
   position: Position = Position {},
   moved: MonotonicTime = MonotonicTime.distant_past(),
-  // If the timer made the last move, where from, and the time from which presses were for that.
-  earlier: (Position, MonotonicTime)? = none,
+  // If the timer made the last move: where from, the time from which presses were for that, and
+  // what was lit there.
+  earlier: (Position, MonotonicTime, Highlight)? = none,
 }
 
 fn Model.lit_in(self, node: Node) -> List<Text> {
@@ -98,7 +99,7 @@ fn Model.start(edit self, now: MonotonicTime) {
 
 fn Model.tick(edit self, now: MonotonicTime) {
   if @deadline() is some(due) and now >= due {
-    earlier = (@position, @opens())
+    earlier = (@position, @opens(), @highlight())
     @position.step(@settings.passes)
     (@moved, @earlier) = (now, earlier)
   }
@@ -106,11 +107,11 @@ fn Model.tick(edit self, now: MonotonicTime) {
 
 // Returns the control that the press activates.
 fn Model.press(edit self, made: MonotonicTime, switch: Switch) -> Text? {
-  var position = Position {}
+  var position = Position {}, seen = @highlight()
   if made >= @opens() {
     position = copy @position
-  } else if @earlier is some((was, from)) and made >= from {
-    position = copy was
+  } else if @earlier is some((was, from, lit)) and made >= from {
+    (position, seen) = (copy was, lit)
   }
 
   node = position.node() else {
@@ -121,7 +122,7 @@ fn Model.press(edit self, made: MonotonicTime, switch: Switch) -> Text? {
   match switch {
     :next => position.step(@settings.passes)
     :back => position.leave(@settings.passes)
-    :select if @lit_in(node).is_empty() => return none
+    :select if seen is :nothing or @lit_in(node).is_empty() => return none
     :select if node.inside.is_empty() => {
       @go(Position {}, made)
       return node.ids[0]

@@ -116,22 +116,17 @@ test "only a press activates, and only what the person saw" (
 }
 
 // What was on the screen for a while.
-type Sight { from: MonotonicTime, until: MonotonicTime, lit: Highlight, enabled: List<Control> }
+type Sight { from: MonotonicTime, until: MonotonicTime, lit: Highlight }
 
-// Whether this could have been a control's turn. One that's disabled has its turn in the dark.
-fn Sight.could_be_for(self, id: Str) -> Bool {
-  @lit == :control(id) or (@lit is :nothing and not @enabled.any(control => control.id == id))
-}
-
-test "however late a press is handled, it activates only the control whose turn it was" (
+test "however late a press is handled, it activates only a control that was lit in that turn" (
   setup: Setup,
   events: List<(Pause, Event)>,
 ) {
   var person = setup.person(), sights = List<Sight>(), from = MonotonicTime.distant_past()
   for (pause, event) in events {
-    (lit, enabled) = (person.scanner.highlight(), person.enabled())
+    lit = person.scanner.highlight()
     outcome = person.act(pause, event)
-    sights.push(Sight { from, until: person.now, lit, enabled })
+    sights.push(Sight { from, until: person.now, lit })
 
     // A scanner has no clock, so a turn that a press begins dates from that press's stamp. But it
     // can't date from before the turn that it follows.
@@ -142,7 +137,7 @@ test "however late a press is handled, it activates only the control whose turn 
     expect event is :input(:press(:select)) | :queued(:select, _)
     expect person.can_use(id)
     expect sights.any(
-      sight => sight.could_be_for(id) and sight.from <= made <= sight.until + person.grace()
+      sight => sight.lit == :control(id) and sight.from <= made <= sight.until + person.grace()
     )
   }
 }
