@@ -17,7 +17,7 @@
 3. Reordering by usage never makes me take more steps on average.
 4. The order never changes while I'm in a scan.
 5. If I press within the grace period, I get the item that the highlight just left.
-6. Nothing is activated unless it's enabled, and I selected it in its turn.
+6. Nothing is activated unless it's enabled, it was lit, and I selected it in its turn.
 
 ## Other rules
 - A control starts a new row if its top is below the middle of any control in the current row.
@@ -36,6 +36,6 @@
 - A turn that a press or `start` begins dates from its stamp, so presses that queued up count as
   if each had been handled at once. But a turn never begins before the last move.
 - Selecting an item whose controls have all been disabled or removed does nothing.
-- A control that's enabled again in the scan that it was disabled in can be selected again at once,
-  even by a late press for a turn that it had in the dark.
+- A control that's enabled again in the scan that it was disabled in is lit again in its turn, at
+  once if that's now. A late press doesn't select an item that was dark when its turn ended.
 - Ids have to be unique among disabled controls too.

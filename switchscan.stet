@@ -80,8 +80,14 @@ pub type Scanner {
   // No turn is backdated to a time when something else was lit.
   claim every pub method { @since >= old @since }
 
-// A past position of the highlight, and the time from which presses were for it.
-type Turn { cursor: Cursor, from: MonotonicTime }
+// A past position of the highlight.
+type Turn {
+  cursor: Cursor,
+  // The time from which presses were for it.
+  from: MonotonicTime,
+  // Whether it had any control to light when its turn ended.
+  was_lit: Bool,
+}
 
 // Makes a scanner that rests until a press, or a call of `start`.
 pub fn Scanner.new(all: [Control], take chosen: Settings = Settings {}) -> Scanner
@@ -179,7 +185,8 @@ pub fn Scanner.tick(edit self, now: MonotonicTime) -> Outcome {
   }
 
   if @cursor is some(cursor) and @deadline() is some(deadline) and now >= deadline {
-    @move_to(cursor.next(@settings.passes), now, Turn { cursor, from: @grace_end() })
+    left = Turn { cursor, from: @grace_end(), was_lit: @offers(cursor.item()) }
+    @move_to(cursor.next(@settings.passes), now, left)
   }
 
   @outcome()
@@ -216,7 +223,10 @@ pub fn Scanner.press(edit self, now: MonotonicTime, switch: Switch = :select) ->
     return if @is_scanning() or switch is :back { @outcome() } else { @start(now) }
   }
 
-  if switch is :select and not @offers(cursor.item()) { return @outcome() }
+  // Nobody can have meant an item that had its turn in the dark, even if it's been enabled since.
+  was_dark = now < @grace_end() and @left is some(turn) and not turn.was_lit
+  if switch is :select and (was_dark or not @offers(cursor.item())) { return @outcome() }
+
   activated = if switch is :select and cursor.item() is :control(control) {
     some(control.id)
   } else {
