@@ -86,6 +86,11 @@ test "controls in one pile are still split into groups" {
   expect outline(arrange(pile, :groups(3))) == "((a b) (c d) e)"
 }
 
+test "a fan of cards is grouped from left to right, whatever order it was dealt in" {
+  fan = [at("c", 30, 0, 100), at("a", 0, 0, 100), at("d", 45, 0, 100), at("b", 15, 0, 100)]
+  expect outline(arrange(fan, :groups(2))) == "((a b) (c d))"
+}
+
 fn has_groups_within(item: Item, most: Int) -> Bool {
   :group(group) = item else return true
   2 <= group.items.size <= most and group.items.all(inner => has_groups_within(inner, most))
