@@ -75,6 +75,27 @@ test "columns are found in the same way as rows" (spots: List<Spot>) {
   expect ids_by_line(lines(numbered(spots), :across)) == ids_by_line(lines(numbered(turned), :down))
 }
 
+test "a layout depends on where controls are, and not on their counts or how they were listed" (
+  spots: List<(Spot, u8)>,
+) {
+  // With the margin, they're all in one pile.
+  margin = each(0, 20)
+  var controls = List<Control>()
+  for i, (spot, uses) in spots {
+    control = at("{i}", spot.x, spot.y, spot.width + margin, spot.height + margin)
+    controls.push(Control { ..control, uses: Size(uses) })
+  }
+
+  if controls.is_empty() { return }
+
+  // Only controls with the same top left corner depend on their order, and this sort keeps theirs.
+  relisted = controls
+    .sorted_by(control => (-control.bounds.x, -control.bounds.y))
+    .map(control => Control { ..control, uses: 0 })
+  shape = each(Layout.linear, Layout.rows, Layout.groups(2), Layout.groups(3))
+  expect outline(arrange(relisted, shape)) == outline(arrange(controls, shape))
+}
+
 test "groups are compact patches of the screen" {
   expect outline(arrange(grid("abcd/efgh"), :groups(2))) == "(((a b) (e f)) ((c d) (g h)))"
   expect outline(arrange(grid("abcdef/ghijkl"), :groups(4))) == "((a b g h) (c d i j) (e f k l))"
