@@ -23,7 +23,8 @@
 - A control starts a new row if its top is below the middle of any control in the current row.
   Columns are found in the same way. Rows run left to right, so mirror x for right to left.
 - A group of one is never offered. Its item takes its place, which saves a press.
-- Items that are used equally often stay in order of position.
+- Items that are used equally often stay in order of position. The order of the caller's list
+  matters only for controls that have the same top left corner.
 - After backing out, the group that was left is lit again, and the passes around it begin afresh.
 - The first pause goes to a group's first item on every pass, and once to a group that was just left.
 - A late tick moves the highlight one step, and the next item gets its full time. Until that tick, a

@@ -54,14 +54,21 @@ fn patches(controls: [Control], most: Int) -> Item {
 }
 
 // The pieces that a patch can be cut between. These are its rows or its columns, whichever there
-// are more of, so that patches stay compact. Controls that are all in one pile come apart singly.
+// are more of, so that patches stay compact. Controls that are all in one pile come apart singly,
+// in reading order.
 fn strips(controls: [Control]) -> List<List<Control>> {
   claim is_split_of(result, controls)
   claim if controls.size > 1 { result.size > 1 }
 
   (down, across) = (lines(controls, :down), lines(controls, :across))
   if across.size > down.size { return across }
-  if down.size > 1 { down } else { controls.map(control => [control]) }
+  if down.size > 1 { down } else { singly(joined(rows(controls))) }
+}
+
+fn singly(controls: [Control]) -> List<List<Control>> {
+  claim is_split_of(result, controls) and result.size == controls.size
+
+  controls.map(control => [control])
 }
 
 fn row_by_row(controls: [Control]) -> Item {
