@@ -196,12 +196,15 @@ pub fn Scanner.tick(edit self, now: MonotonicTime) -> Outcome {
 pub fn Scanner.press(edit self, now: MonotonicTime, switch: Switch = :select) -> Outcome {
   claim result.highlight == @highlight() and result.deadline == @deadline()
 
-  // With no grace period to consider, selecting activates just the control that's lit.
-  claim if switch is :select and old @left is none and now >= old @since {
+  // Once any grace period is over, selecting activates just the control that's lit.
+  claim if switch is :select and now >= (old self).grace_end() {
     result.activated == if (old self).highlight() is :control(id) { some(id) } else { none }
   }
 
   claim if result.activated is some(id) { switch is :select and old @enabled.has(id) }
+
+  // An activation ends the scan and its grace period, so another press can't repeat it.
+  claim if result.activated is not none { not @is_scanning() and @left is none }
 
   // Without a move by the timer, a press from before this turn activates nothing.
   claim if old @left is none and now < old @since { result.activated is none }
@@ -210,8 +213,14 @@ pub fn Scanner.press(edit self, now: MonotonicTime, switch: Switch = :select) ->
   claim (@since == max(now, old @since) and @left is none)
     or (identical(self, old self) and result.activated is none)
 
-  claim if old @cursor is some(from) and now >= (old self).grace_end() and switch is :back {
-    identical(@cursor, from.leave())
+  // However long the person takes, each switch does its job, and a step is the timer's own move.
+  claim if old @cursor is some(from) and now >= (old self).grace_end() {
+    match switch {
+      :select if (old self).highlight() is :nothing => identical(self, old self)
+      :select => identical(@cursor, from.enter())
+      :next => identical(@cursor, from.next(@settings.passes))
+      :back => identical(@cursor, from.leave())
+    }
   }
 
   // Between scans, and once any grace period is over, a press begins the plan.
@@ -280,7 +289,11 @@ pub fn Scanner.deadline(self) -> MonotonicTime? {
 pub fn Scanner.expected_steps(self) -> F64? { usage.expected_steps(try @plan) }
 
 // Whether an item still has a control that's enabled.
-fn Scanner.offers(self, item: Item) -> Bool { item.ids().any(id => @enabled.has(id)) }
+fn Scanner.offers(self, item: Item) -> Bool {
+  claim result == any id in @enabled { item.copies(id) > 0 }
+
+  item.ids().any(id => @enabled.has(id))
+}
 
 // The item that a press at this time is for. There's none between scans, or if the press is so old
 // that its item has been forgotten.

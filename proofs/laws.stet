@@ -186,16 +186,17 @@ fn pass(edit scanner: Scanner) -> Outcome {
   }
 }
 
-// The timer moves the highlight at `moved`, and the person selects at `pressed`. Within the grace
-// period they get the control or the group that was lit before, and after it the one that's lit
-// now. A press that waited in a queue counts like a late one if it was made in the earlier item's
-// time, and activates nothing if it's older than that. The controls may change between the move and
-// the press, but that can only take away what the person saw, and never add to it.
+// The timer moves the highlight at `moved`, and the person presses at `pressed`. Within the grace
+// period that's for the control or the group that was lit before, and after it for the one that's
+// lit now. A press that waited in a queue counts like a late one if it was made in the earlier
+// item's time, and is for nothing if it's older than that. The controls may change between the move
+// and the press, but that can only take away what the person saw, and never add to it.
 fn press_after_move(
   edit scanner: Scanner,
   moved: MonotonicTime,
   changed: List<Control>?,
   pressed: MonotonicTime,
+  switch: Switch,
 ) -> Bool {
   claim result
 
@@ -213,13 +214,22 @@ fn press_after_move(
 
   after = copy scanner
   seen = if pressed - moved < timing.grace { copy before } else { copy after }
-  activated = scanner.press(pressed).activated
-  if pressed < before.grace_end() { return activated is none }
-  match seen.highlight() {
-    :control(id) if after.enabled.has(id) => activated == id
-    :group(_) if seen.cursor is some(was) and after.offers(was.item()) =>
-      activated is none and scanner.cursor == was.enter()
-    // Nothing is selected, though between scans the press begins one.
-    else => activated is none and (scanner.cursor == after.cursor or not seen.is_scanning())
+  activated = scanner.press(pressed, switch).activated
+  is_ignored = activated is none and scanner.cursor == after.cursor
+
+  // A press that's for nothing may still begin a scan, if none is under way.
+  if pressed < before.grace_end() {
+    return if after.is_scanning() { is_ignored } else { activated is none }
+  }
+
+  was = seen.cursor else return activated is none
+  match switch {
+    :next => activated is none and scanner.cursor == was.next(scanner.settings.passes)
+    :back => activated is none and scanner.cursor == was.leave()
+    :select => match seen.highlight() {
+      :control(id) if after.enabled.has(id) => activated == id
+      :group(_) if after.offers(was.item()) => activated is none and scanner.cursor == was.enter()
+      else => is_ignored
+    }
   }
 }
