@@ -93,6 +93,7 @@ type Turn {
 pub fn Scanner.new(all: [Control], take chosen: Settings = Settings {}) -> Scanner
     fails BadSetting | DuplicateId {
   claim succeeds == ((old chosen).problem() is none and controls.has_distinct_ids(all))
+  claim if succeeds { not result.is_scanning() and result.left is none }
   claim if succeeds {
     every id: Text { result.enabled.has(id) == controls.is_enabled_in(all, id) }
   }
@@ -272,12 +273,18 @@ pub fn Scanner.highlight(self) -> Highlight {
 pub fn Scanner.deadline(self) -> MonotonicTime? {
   claim (result is not none) == (@is_scanning() and @settings.timing is not none)
 
-  // Every item gets its full time, and some of that is clear of the last one's grace period.
-  claim if result is some(due) and due < MonotonicTime.distant_future() {
-    @settings.timing is some(pace)
-      and pace.dwell <= due - @since <= pace.dwell + pace.first_pause
-      and @grace_end() < due
+  // Every item gets its full time, and a first item gets the pause too. So does a group that was
+  // just left.
+  claim if result is some(due) and @cursor is some(here) and @settings.timing is some(pace) {
+    if here.at == 0 or (here.at == here.first and here.passes_done == 0) {
+      due == @since + pace.dwell + pace.first_pause
+    } else {
+      due == @since + pace.dwell
+    }
   }
+
+  // Some of that time is clear of the last item's grace period.
+  claim if result is some(due) and due < MonotonicTime.distant_future() { @grace_end() < due }
 
   cursor = try @cursor
   timing = try @settings.timing
