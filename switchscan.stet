@@ -140,6 +140,7 @@ fn plan_for(all: [Control], chosen: Settings) -> Item? {
   claim if result is some(whole) {
     match chosen.order {
       :by_usage => identical(whole, usage.reorder(layout.arrange(offered, chosen.layout)))
+        and usage.has_same_groups(whole, layout.arrange(offered, chosen.layout))
         and usage.is_most_used_first(whole)
       :by_position => identical(whole, layout.arrange(offered, chosen.layout))
     }

@@ -7,7 +7,7 @@ import ./tree { Group, Item }
 // Puts the most used item first in every group. No other order of the same groups takes fewer steps
 // on average. Items that are used equally often stay in the order that they had.
 pub fn reorder(item: Item) -> Item {
-  claim if item is :control(_) { identical(result, item) } else { result is :group(_) }
+  claim has_same_groups(result, item)
   claim is_most_used_first(result)
   claim total_steps(result) <= total_steps(item)
   claim total_uses(result) == total_uses(item)
@@ -78,6 +78,14 @@ fn steps_for_all_uses(item: Item) -> i128 {
   }
 
   steps
+}
+
+// Whether two items differ only in the order inside their groups.
+pub spec fn has_same_groups(item: Item, other: Item) -> Bool {
+  :group(group) = item else return identical(item, other)
+  other is :group(theirs) and theirs.items.size == group.items.size and every inner in group.items {
+    any twin in theirs.items { has_same_groups(inner, twin) }
+  }
 }
 
 // Whether no item comes before one that's used more, in this group or in any inside it.
