@@ -1,6 +1,15 @@
 # Notes
 
 ## Open questions about the spec
+- **Should presses that piled up while the program was stalled all count?** We assume so, which lets
+  someone with two switches press ahead. But a person who presses a row again because nothing
+  happened then activates its first control unseen, and the stall comes out of that control's time.
+  Likewise, presses that are passed after a later `update` or `stop` count as if they followed it.
+  The alternative is for these calls to take the time of handling too, and to ignore older presses.
+- **Should a scanner recover from a time that's far in the future?** We assume that the caller never
+  passes one. After it, the highlight stands still and presses in a scan are ignored until the clock
+  catches up, even after `stop` and `start`. The alternative is for `start` to reset the time, but
+  then a queued press could activate a control that nobody had seen.
 - **Does the grace period apply when a second switch moves the highlight?** We assume not. Someone
   who steps to an item and selects it at once means that item, so only a move by the timer starts
   a grace period.
@@ -17,7 +26,7 @@
 3. Reordering by usage never makes me take more steps on average.
 4. The order never changes while I'm in a scan.
 5. If I press within the grace period, I get the item that the highlight just left.
-6. Nothing is activated unless it's enabled, it was lit, and I selected it in its turn.
+6. Nothing is activated unless it's enabled, and I selected it in a turn in which it was lit.
 
 ## Other rules
 - A control starts a new row if its top is below the middle of any control in the current row.

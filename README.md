@@ -58,7 +58,13 @@ Build it with `stet build demo/main.stet -o tmp/demo`, and run `tmp/demo`.
 | `timing.grace` | 150ms | How long a press still counts for the item just left. It has to be less than `dwell`. |
 
 For two switches and no timer, use `Settings { timing: none, passes: 1 }`, with `:next` and `:select`.
-Every press that you pass counts, so filter out a switch's bounce and key repeat first.
+
+A scanner has no clock, and can't tell what you've drawn, so:
+- Every press that you pass counts. Filter out a switch's bounce and key repeat first. If presses
+  piled up while your program was stalled, pass only the first, or the others may choose unseen.
+- Pass any press that's waiting before you call `update` or `stop`.
+- Take every time from one clock. A scanner's time never goes back, so one that's too far ahead
+  holds up scanning until the clock reaches it, or you make a new scanner.
 
 ## What's proved
 These hold for any controls, settings and times, in calls that return. The rules that take several

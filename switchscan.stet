@@ -324,8 +324,8 @@ fn Scanner.move_to(edit self, take cursor: Cursor?, now: MonotonicTime, take lef
     identical(here.whole(), turn.cursor.whole())
   }
 
-  // A press may have waited in a queue. That time mustn't come out of the next item's, or the
-  // presses behind it would choose an item that nobody had seen.
+  // A press may have waited in a queue while the timer moved. Its turn mustn't date from before
+  // that, or the presses behind it would choose an item that nobody had seen.
   (@cursor, @since, @left) = (cursor, max(now, @since), left)
 }
 

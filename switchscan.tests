@@ -171,6 +171,22 @@ test "a scan that a queued press starts isn't backdated" {
   expect scanner.press(ms(1800)) == first_turn
 }
 
+// This and the next are open questions in NOTES.md.
+test "presses that piled up count as if each had been handled at once" {
+  var scanner = started("ab/cd")
+  expect scanner.press(ms(500)).deadline == ms(2000)
+  expect scanner.press(ms(2500)).activated == "a"
+}
+
+test "after a time from the future, a scan waits for the clock to catch up" {
+  var scanner = Scanner(grid("ab"))
+  _ = scanner.press(ms(60_000))
+  _ = scanner.stop()
+  waiting = Outcome { highlight: :control("a"), activated: none, deadline: ms(61_500) }
+  expect scanner.start(ms(0)) == waiting and scanner.press(ms(500)) == waiting
+  expect scanner.press(ms(60_000)).activated == "a"
+}
+
 test "two switches need no timer, and have no grace period" {
   var scanner = Scanner(grid("ab/cd"), Settings { timing: none })
   expect scanner.press(ms(0), :next)
