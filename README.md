@@ -69,7 +69,9 @@ A scanner has no clock, and can't tell what you've drawn, so:
 ## What's proved
 These hold for any controls, settings and times, in calls that return. The rules that take several
 calls are in proofs/laws.stet and proofs/steps.stet. The person in them selects once any grace
-period is over, unless it says otherwise, and the controls don't change while they're choosing one.
+period is over, and the controls don't change while they're choosing one, unless it says otherwise.
+They act as early as they can, and claims on `press` and `tick` say that acting later, or stepping in
+place of waiting, makes the same move.
 - **Every enabled control is reachable,** wherever the highlight is. Someone who selects whenever
   their control is lit, and otherwise waits or steps, activates it in this scan or the next. From
   inside a wrong group, or just out of one, they don't need the next, unless the control was added or
@@ -80,28 +82,33 @@ period is over, unless it says otherwise, and the controls don't change while th
 - **Reordering by usage never adds steps.** Someone who chooses each enabled control as often as
   it's been used, each time in a new scan, takes no more turns than they would with `:by_position`.
 - **A scanner keeps to the person's settings,** when it's made and after each `update`. A new scan
-  goes through the groups of their layout. With `:by_usage`, the most used item is first in every
-  group, and with `:by_position` the layout isn't reordered.
+  goes through the groups of their layout. With `:by_usage`, every control stays in its group and the
+  most used item is first in each, and with `:by_position` the layout isn't reordered.
 - **A scan keeps its order** until it ends or you call `start`. `update` doesn't move the highlight.
 - **A press within the grace period selects the item just left,** and a later one selects the item
   that's lit. One that's stamped before the timer's last move selects the item just left if it was
-  made in that item's time. Any other that's stamped before the last move activates nothing.
-- **The timer gives each turn the dwell,** plus at most the first pause, which outlasts the grace
-  period of the turn before. No turn is dated before the one that it follows.
-- **Only the select switch activates, and only a control that's enabled.**
+  made in that item's time. Any other that's stamped before the last move activates nothing. A late
+  `:next` or `:back` acts on the item just left too. If the controls change after the move, a late
+  press can lose its item, but never gains one that was dark when its turn ended.
+- **Each turn's deadline is the dwell after its start,** plus the first pause for a group's first item
+  or a group that was just left. That outlasts the grace period of the turn before. A turn starts at
+  the time that you passed, or with the one that it follows if that's later.
+- **Only the select switch activates, and only a control that's enabled.** That ends the scan.
 - **Only a repeated id or a bad setting is refused,** and a refused `update` changes nothing.
 
-The rules for the grace period and the length of a turn leave out one that runs to the end of the
-clock's range.
+The rules for the grace period leave out a turn or a grace period that runs to the end of the clock's
+range.
 
 ## What's only tested
-- Which controls share a row or a patch, their order by position, and that counts don't affect
-  either. So it's only tested that new counts move no key under `:by_position`.
+- Which controls share a row or a patch, their order by position, and that neither depends on
+  counts or on how you listed the controls. So it's only tested that new counts move no key under
+  `:by_position`.
 - That the order from new counts is no worse than the one from earlier counts, and that items which
   are used equally stay in order of position.
 - That `expected_steps()` is the mean that a person takes.
-- Which items get the first pause, and the order of the ids in a lit group.
-- What `:next` and `:back` do when they're late or were queued, apart from activating nothing.
+- The order of the ids in a lit group.
+- That a press which is stamped before a move by a switch, or before `start`, leaves the highlight
+  where it is.
 
 tests/model.tests compares every call's outcome with a plain model, and tests/person.tests tries the
 rules from a person's side. Both draw the screen, the settings, the timing, queued presses, and
