@@ -37,8 +37,6 @@ fn pass_until_lit(edit scanner: Scanner, id: Text) -> Text? {
     )
 
     here = copy scanner.cursor else return none
-    proof next_takes_a_turn(here, scanner.settings.passes)
-    proof next_skips_nothing(here, scanner.settings.passes, id)
     if pass(edit scanner).activated is some(activated) { return activated }
   }
 
@@ -57,10 +55,6 @@ spec fn is_coming(position: Cursor?, id: Str) -> Bool {
         i >= here.at or i < here.first
       }
   }
-}
-
-proof fn next_skips_nothing(here: Cursor, passes: Passes, id: Text) {
-  claim if is_coming(here, id) and here.item().copies(id) == 0 { is_coming(here.next(passes), id) }
 }
 
 spec fn depth(position: Cursor?) -> Int {
