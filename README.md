@@ -92,7 +92,7 @@ place of waiting, makes the same move.
   press can lose its item, but never gains one that was dark when its turn ended.
 - **Each turn's deadline is the dwell after its start,** plus the first pause for a group's first item
   or a group that was just left. That outlasts the grace period of the turn before. A turn starts at
-  the time that you passed, or with the one that it follows if that's later.
+  the time that you passed, but never before the one that it follows.
 - **Only the select switch activates, and only a control that's enabled.** That ends the scan.
 - **Only a repeated id or a bad setting is refused,** and a refused `update` changes nothing.
 
