@@ -1,24 +1,12 @@
 # Notes
 
 ## Open questions about the spec
-- **Should presses that piled up while the program was stalled all count?** We assume so, which lets
-  someone with two switches press ahead. But a person who presses a row again because nothing
-  happened then activates its first control unseen, and the stall comes out of that control's time.
-  Likewise, presses that are passed after a later `update` or `stop` count as if they followed it.
-  The alternative is for these calls to take the time of handling too, and to ignore older presses.
-- **Should a scanner recover from a time that's far in the future?** We assume that the caller never
-  passes one. After it, the highlight stands still and presses in a scan are ignored until the clock
-  catches up, even after `stop` and `start`. The alternative is for `start` to reset the time, but
-  then a queued press could activate a control that nobody had seen.
-- **Does the grace period apply when a second switch moves the highlight?** We assume not. Someone
-  who steps to an item and selects it at once means that item, so only a move by the timer starts
-  a grace period.
-- **What is a step?** We count each turn of the highlight, up to and including the one in which the
-  control is chosen. The expected number is the mean over the enabled controls, weighted by usage.
-- **May reordering move a control to another group?** We assume not. A group is a patch of the
-  screen, so usage changes only the order of the groups, and the order inside each.
-- **What if a control is disabled or removed during a scan?** It keeps its turn, so that the rhythm
-  doesn't change, but it isn't lit and can't be activated. A new control waits for the next scan.
+- **Is a press in the quiet time if it's stamped before that began, but passed afterward?** We assume
+  so, unless the quiet time is zero. It may have been made in an earlier quiet time, which must never
+  start a scan, and a scanner remembers only the latest.
+- **What if the tick has backed out, and the up then turns out to be stamped before the back hold?**
+  We assume that backing out stands, since one hold does one thing at most. So if a program is
+  stalled, and ticks before it passes a waiting up, even a brush can leave a group.
 
 ## Rules that must always hold
 1. I can reach every enabled control.
@@ -27,10 +15,18 @@
 4. The order never changes while I'm in a scan.
 5. If I press within the grace period, I get the item that the highlight just left.
 6. Nothing is activated unless it's enabled, and I selected it in a turn in which it was lit.
+7. One hold does one thing at most, and only to the item I was aiming at when the switch went down.
+8. A brush, or anything I begin in the quiet time, never activates a control, enters or leaves a
+   group, or starts a scan.
+9. Rules 1 and 2 hold whatever my least hold, quiet time and back hold are.
 
 ## Other rules
 - A control starts a new row if its top is below the middle of any control in the current row.
   Columns are found in the same way. Rows run left to right, so mirror x for right to left.
+- Reordering never moves a control to another group. Usage changes only the order of the groups, and
+  the order inside each.
+- A step is a turn of the highlight, up to and including the one in which the control is chosen. The
+  expected number is the mean over the enabled controls, weighted by usage.
 - A group of one is never offered. Its item takes its place, which saves a press.
 - Items that are used equally often stay in order of position. The order of the caller's list
   matters only for controls that have the same top left corner.
@@ -38,14 +34,47 @@
 - The first pause goes to a group's first item on every pass, and once to a group that was just left.
 - A late tick moves the highlight one step, and the next item gets its full time. Until that tick, a
   press is for the item that's still lit.
+- Only a move by the timer starts a grace period. A move by a second switch doesn't.
 - The grace period includes the moment of the move, but not its own end. It applies to every switch,
   and carries over backing out and the end of a scan. A press that takes effect ends it.
 - A press that's stamped before the last move is for the item just left, if the timer made that move
   and the press was made in that item's time. Any other such press is ignored during a scan.
 - Between scans, `select` and `next` start one, and `back` does nothing.
-- A turn that a press or `start` begins dates from its stamp, so presses that queued up count as
-  if each had been handled at once. But a turn never begins before the last move.
+- A turn that a press or `start` begins dates from its stamp, so presses that piled up in a stall
+  count as if each had been handled at once. But a turn never begins before the last move.
+- A press that's passed after a later `update` or `stop` counts as if it followed it.
+- A scanner doesn't recover from a time that's far in the future. The highlight stands still and
+  presses in a scan are ignored until the clock catches up, even after `stop` and `start`.
+- A control that's disabled or removed during a scan keeps its turn, but isn't lit and can't be
+  activated. A new control waits for the next scan.
 - Selecting an item whose controls have all been disabled or removed does nothing.
 - A control that's enabled again in the scan that it was disabled in is lit again in its turn, at
   once if that's now. A late press doesn't select an item that was dark when its turn ended.
 - Ids have to be unique among disabled controls too.
+
+### Holds and quiet time
+- A hold runs from a switch's down to its up. It's aimed at the item that a press at the down would
+  be for, grace period included. The timer moves nothing during it, and its only deadline is the back
+  hold's.
+- A hold that lasts the least hold or longer is a press. It takes effect at the up, and its turn
+  dates from then. An up that's stamped before its down counts as stamped at the down.
+- A hold selects only an item that the person had seen lit at the down, and that's still enabled. A
+  group counts as lit, or as enabled, if any of its controls is.
+- A shorter hold is a brush, and does nothing. After a brush, or a press that has no effect, the turn
+  has its old deadline, even if that's past, and any grace period goes on.
+- Holding `select` for the back hold or longer is one press of `back`, and never selects. The tick at
+  that deadline backs out, or else the up does. The group that was left stays lit with no deadline,
+  and its turn dates from the up. Between scans such a hold does nothing.
+- A press that takes effect begins the quiet time, counted from the up. It includes its start but not
+  its end, and outlasts `stop` and `start`. A turn that begins in it has its deadline counted from
+  its end. A press that finds nothing to scan has no effect.
+- A hold that begins in quiet time, or during another hold, is ignored whole. After `start` or
+  `stop` any hold is ignored, even one that has backed out, so its up begins no quiet time.
+- An ignored hold doesn't stop the highlight, lengthen the quiet time, or block another switch or a
+  single press.
+- Whether something came during a hold goes by the order of the calls, and not by their stamps.
+- Another down from a switch that hasn't come up changes nothing. Nor does an up with no down.
+- A single press is ignored during a hold or quiet time, and begins the quiet time if it takes
+  effect. The least hold and the back hold don't apply to it.
+- A negative least hold or quiet time is refused, and so is a back hold that's no longer than the
+  least hold.
