@@ -59,6 +59,8 @@ pub type Scanner {
   since: MonotonicTime = MonotonicTime.distant_past(),
   // The item that the timer just moved on from. It may be in a group, or a scan, that has ended.
   left: Turn? = none,
+  // When the latest quiet time ends.
+  quiet_end: MonotonicTime = MonotonicTime.distant_past(),
 }
   claim @settings.problem() is none
   claim every id in @enabled { @plan is some(whole) and whole.copies(id) > 0 }
@@ -194,7 +196,8 @@ pub fn Scanner.tick(edit self, now: MonotonicTime) -> Outcome {
   @outcome()
 }
 
-// Handles a press that was made at `now`. Between scans, any switch but `back` starts one.
+// Handles a press that was made at `now`. Between scans, any switch but `back` starts one. It's
+// ignored in quiet time.
 pub fn Scanner.press(edit self, now: MonotonicTime, switch: Switch = :select) -> Outcome {
   claim result.highlight == @highlight() and result.deadline == @deadline()
 
@@ -230,8 +233,11 @@ pub fn Scanner.press(edit self, now: MonotonicTime, switch: Switch = :select) ->
     identical(@cursor, @plan.map(whole => Cursor(whole))) and result.activated is none
   }
 
+  if now < @quiet_end { return @outcome() }
   cursor = @aimed_at(now) else {
-    return if @is_scanning() or switch is :back { @outcome() } else { @start(now) }
+    if @is_scanning() or switch is :back { return @outcome() }
+    if @plan is not none { @begin_quiet_time(now) }
+    return @start(now)
   }
 
   // Nobody can have meant an item that had its turn in the dark, even if it's been enabled since.
@@ -251,6 +257,7 @@ pub fn Scanner.press(edit self, now: MonotonicTime, switch: Switch = :select) ->
   }
 
   @move_to(destination, now)
+  @begin_quiet_time(now)
   Outcome { ..@outcome(), activated }
 }
 
@@ -275,12 +282,12 @@ pub fn Scanner.deadline(self) -> MonotonicTime? {
   claim (result is not none) == (@is_scanning() and @settings.timing is not none)
 
   // Every item gets its full time, and a first item gets the pause too. So does a group that was
-  // just left.
+  // just left. None of that is quiet time.
   claim if result is some(due) and @cursor is some(here) and @settings.timing is some(pace) {
     if here.at == 0 or (here.at == here.first and here.passes_done == 0) {
-      due == @since + pace.dwell + pace.first_pause
+      due == max(@since, @quiet_end) + pace.dwell + pace.first_pause
     } else {
-      due == @since + pace.dwell
+      due == max(@since, @quiet_end) + pace.dwell
     }
   }
 
@@ -289,7 +296,8 @@ pub fn Scanner.deadline(self) -> MonotonicTime? {
 
   cursor = try @cursor
   timing = try @settings.timing
-  @since + timing.dwell + if cursor.is_at_first_item() { timing.first_pause } else { 0s }
+  pause = if cursor.is_at_first_item() { timing.first_pause } else { 0s }
+  max(@since, @quiet_end) + timing.dwell + pause
 }
 
 // How many turns of the highlight a choice takes on average, for comparing layouts. It's none until
@@ -327,6 +335,12 @@ fn Scanner.move_to(edit self, take cursor: Cursor?, now: MonotonicTime, take lef
   // A press may have waited in a queue while the timer moved. Its turn mustn't date from before
   // that, or the presses behind it would choose an item that nobody had seen.
   (@cursor, @since, @left) = (cursor, max(now, @since), left)
+}
+
+fn Scanner.begin_quiet_time(edit self, now: MonotonicTime) {
+  // Whatever is stamped before the end is ignored, since it may be from an earlier quiet time. So
+  // a quiet time of zero mustn't set one, or it would drop presses that waited in a queue.
+  if @settings.quiet_time > 0s { @quiet_end = now + @settings.quiet_time }
 }
 
 fn Scanner.outcome(self) -> Outcome {

@@ -171,7 +171,6 @@ test "a scan that a queued press starts isn't backdated" {
   expect scanner.press(ms(1800)) == first_turn
 }
 
-// This and the next are open questions in NOTES.md.
 test "presses that piled up count as if each had been handled at once" {
   var scanner = started("ab/cd")
   expect scanner.press(ms(500)).deadline == ms(2000)

@@ -27,19 +27,32 @@ fn Pace.timing(self) -> Timing {
   }
 }
 
-pub data Setup { keys: List<Key>, layout: Shape, order: Order, passes: Few, pace: Pace? }
+// How a person works their switches. With none, those settings are left at their defaults.
+pub data Grip { quiet_time: Pause }
+
+pub data Setup {
+  keys: List<Key>,
+  layout: Shape,
+  order: Order,
+  passes: Few,
+  pace: Pace?,
+  grip: Grip? = none,
+}
 
 pub fn Setup.controls(self) -> List<Control> {
   List.filled_by(@keys.size, i => @keys[i].control("{i}"))
 }
 
 pub fn Setup.settings(self) -> Settings {
-  Settings {
+  plain = Settings {
     layout: [Layout.linear, Layout.rows, Layout.groups(2), Layout.groups(3)][@layout - 1],
     order: @order,
     passes: @passes,
     timing: @pace.map(pace => pace.timing()),
   }
+
+  grip = @grip else return plain
+  Settings { ..plain, quiet_time: grip.quiet_time * 1ms }
 }
 
 pub fn Setup.person(self) -> Person { Person(@controls(), @settings()) }
@@ -63,6 +76,8 @@ pub data Person {
   controls: List<Control>,
   settings: Settings,
   now: MonotonicTime,
+  // By this time, the quiet time of their last press is over.
+  ready: MonotonicTime = MonotonicTime.distant_past(),
 }
 
 pub fn Person.new(controls: [Control], settings: Settings) -> Person {
@@ -77,6 +92,7 @@ pub fn Person.grace(self) -> Duration { @settings.timing?.grace else 0s }
 
 pub fn Person.act(edit self, pause: Pause, event: Event) -> Outcome {
   @now = max(@now, if event is :wait { @scanner.deadline() else @now } else { @now + pause * 1ms })
+  if event is :input(:press(_)) | :queued(_, _) { @ready = @now + @settings.quiet_time }
   match event {
     :input(:tick) | :wait => @scanner.tick(@now)
     :input(:press(switch)) => @scanner.press(@now, switch)
@@ -110,13 +126,17 @@ fn Person.apply(edit self, change: Change) {
   }
 }
 
+// Presses a switch on purpose.
+fn Person.work(edit self, switch: Switch) -> Outcome { @act(0, :input(:press(switch))) }
+
 // Waits for the highlight to move, or steps it if there's no timer.
 pub fn Person.pass(edit self) {
   outcome = if @scanner.deadline() is some(deadline) {
     @now = max(@now, deadline)
     @scanner.tick(@now)
   } else {
-    @scanner.press(@now, :next)
+    @now = max(@now, @ready)
+    @work(:next)
   }
 
   expect outcome.activated is none
@@ -124,12 +144,14 @@ pub fn Person.pass(edit self) {
 
 // Chooses a control in a new scan, and returns how many turns of the highlight that took.
 pub fn Person.choose(edit self, id: Str, is_late: Bool = false) -> Int {
-  expect @act(40, :input(:press(:select))).activated is none
+  @now = max(@now + 40ms, @ready)
+  expect @work(:select).activated is none
   @follow(id, is_late)
 }
 
 // Chooses a control in the scan that's under way. Someone who's late presses at the last moment of
-// the grace period, if there is one, and someone who isn't presses at the first moment after it.
+// the grace period, if there is one, and someone who isn't presses at the first moment after it,
+// or after any quiet time.
 pub fn Person.follow(edit self, id: Str, is_late: Bool) -> Int {
   var steps = 0
   loop {
@@ -144,10 +166,10 @@ pub fn Person.follow(edit self, id: Str, is_late: Bool) -> Int {
       @pass()
       @now += @grace() - 1us
     } else {
-      @now += @grace()
+      @now = max(@now + @grace(), @ready)
     }
 
-    if @scanner.press(@now).activated is some(activated) {
+    if @work(:select).activated is some(activated) {
       expect activated == id
       return steps
     }

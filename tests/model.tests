@@ -53,6 +53,8 @@ type Model {
   // If the timer made the last move: where from, the time from which presses were for that, and
   // what was lit there.
   earlier: (Position, MonotonicTime, Highlight)? = none,
+  // The stamp of every press that took effect.
+  presses: List<MonotonicTime> = [],
 }
 
 fn Model.lit_in(self, node: Node) -> List<Text> {
@@ -69,8 +71,15 @@ fn Model.highlight(self) -> Highlight {
 fn Model.deadline(self) -> MonotonicTime? {
   (level, timing) = (try @position.levels.last(), try @settings.timing)
   is_first = level.is_fresh or level.turns[0] == 0
-  @moved + if is_first { timing.dwell + timing.first_pause } else { timing.dwell }
+  from = @quiet_ends().filter(end => end > @moved).max() else @moved
+  from + if is_first { timing.dwell + timing.first_pause } else { timing.dwell }
 }
+
+fn Model.quiet_ends(self) -> List<MonotonicTime> {
+  if @settings.quiet_time == 0s { [] } else { @presses.map(made => made + @settings.quiet_time) }
+}
+
+fn Model.is_quiet(self, time: MonotonicTime) -> Bool { @quiet_ends().any(end => time < end) }
 
 fn Model.outcome(self, activated: Text? = none) -> Outcome {
   Outcome { highlight: @highlight(), activated, deadline: @deadline() }
@@ -107,6 +116,7 @@ fn Model.tick(edit self, now: MonotonicTime) {
 
 // Returns the control that the press activates.
 fn Model.press(edit self, made: MonotonicTime, switch: Switch) -> Text? {
+  if @is_quiet(made) { return none }
   var position = Position {}, seen = @highlight()
   if made >= @opens() {
     position = copy @position
@@ -115,7 +125,11 @@ fn Model.press(edit self, made: MonotonicTime, switch: Switch) -> Text? {
   }
 
   node = position.node() else {
-    if @position.levels.is_empty() and switch is not :back { @start(made) }
+    if @position.levels.is_empty() and switch is not :back {
+      @start(made)
+      if not @enabled.is_empty() { @presses.push(made) }
+    }
+
     return none
   }
 
@@ -125,12 +139,14 @@ fn Model.press(edit self, made: MonotonicTime, switch: Switch) -> Text? {
     :select if seen is :nothing or @lit_in(node).is_empty() => return none
     :select if node.inside.is_empty() => {
       @go(Position {}, made)
+      @presses.push(made)
       return node.ids[0]
     }
     :select => position.levels.push(Level(node.inside, 0, @settings.passes))
   }
 
   @go(position, made)
+  @presses.push(made)
   none
 }
 

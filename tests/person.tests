@@ -94,6 +94,7 @@ test "only a press activates, and only what the person saw" (
   events: List<(Pause, Input)>,
 ) {
   var person = setup.person(), just_left: (Highlight, MonotonicTime)? = none
+  var quiet_end = MonotonicTime.distant_past()
   for (pause, event) in events {
     (lit, deadline) = (person.scanner.highlight(), person.scanner.deadline())
     outcome = person.act(pause, :input(event))
@@ -103,13 +104,20 @@ test "only a press activates, and only what the person saw" (
       lit
     }
 
-    expected = if event is :press(:select) and meant is :control(id) { some(id) } else { none }
+    is_heard = person.now >= quiet_end
+    is_select = is_heard and event is :press(:select)
+    expected = if is_select and meant is :control(id) { some(id) } else { none }
     expect outcome.activated == expected
     expect setup.controls()
       .all(control => control.is_enabled or not outcome.highlight.has(control.id))
 
     match event {
-      :press(_) => just_left = none
+      :press(switch) => {
+        just_left = none
+        has_effect =
+          meant is not :nothing or (switch is not :back and not person.enabled().is_empty())
+        if is_heard and has_effect { quiet_end = person.now + person.settings.quiet_time }
+      }
       :tick => if deadline is some(due) and person.now >= due { just_left = (lit, person.now) }
     }
   }
