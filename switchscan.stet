@@ -1,7 +1,8 @@
 // Lets someone operate any set of controls with one or two switches.
 //
-// A Scanner has no clock and draws nothing. Tell it of each press, and call `tick` at each
-// deadline. Every call returns what to highlight, what to activate and when to call again.
+// A Scanner has no clock and draws nothing. Tell it when a switch goes down or comes up, or else of
+// each press, and call `tick` at each deadline. Every call returns what to highlight, what to
+// activate and when to call again.
 
 pub module
 
@@ -44,7 +45,7 @@ pub data Outcome {
   highlight: Highlight,
   // The control that this call chose. Each choice is reported once.
   activated: Text?,
-  // When to call `tick`. If there's none, nothing changes until the next press.
+  // When to call `tick`. If there's none, nothing changes until a switch does.
   deadline: MonotonicTime?,
 }
 
@@ -61,6 +62,9 @@ pub type Scanner {
   left: Turn? = none,
   // When the latest quiet time ends.
   quiet_end: MonotonicTime = MonotonicTime.distant_past(),
+  // The switches that are down, and the one hold among them that isn't ignored.
+  held: Set<Switch> = Set(),
+  hold: Hold? = none,
 }
   claim @settings.problem() is none
   claim every id in @enabled { @plan is some(whole) and whole.copies(id) > 0 }
@@ -89,6 +93,14 @@ type Turn {
   from: MonotonicTime,
   // Whether it had any control to light when its turn ended.
   was_lit: Bool,
+}
+
+// The highlight stands still during a hold, so the time of its down says which item it's aimed at.
+type Hold {
+  switch: Switch,
+  down: MonotonicTime,
+  // Whether the person hadn't seen that item lit by then.
+  was_dark: Bool,
 }
 
 // Makes a scanner that rests until a press, or a call of `start`.
@@ -157,22 +169,24 @@ fn plan_for(all: [Control], chosen: Settings) -> Item? {
   }
 }
 
-// Begins a new scan, in place of any that's under way.
+// Begins a new scan, in place of any that's under way. Any hold is ignored from then on.
 pub fn Scanner.start(edit self, now: MonotonicTime) -> Outcome {
   claim result.highlight == @highlight() and result.deadline == @deadline()
   claim result.activated is none
   claim identical(@cursor, @plan.map(whole => Cursor(whole))) and @left is none
   claim @since == max(now, old @since)
 
+  @hold = none
   @move_to(@plan.map(whole => Cursor(whole)), now)
   @outcome()
 }
 
-// Ends the scan, and activates nothing.
+// Ends the scan, and activates nothing. Any hold is ignored from then on.
 pub fn Scanner.stop(edit self) -> Outcome {
   claim result == Outcome { highlight: :nothing, activated: none, deadline: none }
   claim not @is_scanning() and @left is none
 
+  @hold = none
   @move_to(none, @since)
   @outcome()
 }
@@ -196,8 +210,8 @@ pub fn Scanner.tick(edit self, now: MonotonicTime) -> Outcome {
   @outcome()
 }
 
-// Handles a press that was made at `now`. Between scans, any switch but `back` starts one. It's
-// ignored in quiet time.
+// Handles a press that was made at `now`, for a caller who can't see a switch come up. Between
+// scans, any switch but `back` starts one. It's ignored during a hold or quiet time.
 pub fn Scanner.press(edit self, now: MonotonicTime, switch: Switch = :select) -> Outcome {
   claim result.highlight == @highlight() and result.deadline == @deadline()
 
@@ -233,15 +247,50 @@ pub fn Scanner.press(edit self, now: MonotonicTime, switch: Switch = :select) ->
     identical(@cursor, @plan.map(whole => Cursor(whole))) and result.activated is none
   }
 
-  if now < @quiet_end { return @outcome() }
-  cursor = @aimed_at(now) else {
+  if not @is_listening(now) { return @outcome() }
+  @act(switch, aimed: now, was_dark: @is_late_for_dark_turn(now), now: now)
+}
+
+// Reports that a switch went down at `now`. That begins a hold, which is aimed at the item that a
+// press would be for, and stops the timer. A hold that begins during another, or in quiet time, is
+// ignored whole. Key repeat changes nothing.
+pub fn Scanner.down(edit self, now: MonotonicTime, switch: Switch = :select) -> Outcome {
+  is_repeat = @held.has(switch)
+  @held.add(switch)
+  if not is_repeat and @is_listening(now) {
+    was_dark = @is_late_for_dark_turn(now) or (now >= @grace_end() and @highlight() is :nothing)
+    @hold = Hold { switch, down: now, was_dark }
+  }
+
+  @outcome()
+}
+
+// Reports that a switch came up at `now`. If its hold lasted the least hold, that's a press of it.
+pub fn Scanner.up(edit self, now: MonotonicTime, switch: Switch = :select) -> Outcome {
+  ending = if @hold?.switch == switch { @hold.take() } else { none }
+  _ = @held.swap_remove(switch)
+  hold = ending else return @outcome()
+
+  ended = max(now, hold.down)
+  if ended - hold.down < @settings.least_hold { return @outcome() }
+  @act(switch, aimed: hold.down, was_dark: hold.was_dark, now: ended)
+}
+
+// Carries out a press at `now`, on the item that it was for at the time `aimed`.
+fn Scanner.act(
+  edit self,
+  switch: Switch,
+  aimed: MonotonicTime,
+  was_dark: Bool,
+  now: MonotonicTime,
+) -> Outcome {
+  cursor = @aimed_at(aimed) else {
     if @is_scanning() or switch is :back { return @outcome() }
     if @plan is not none { @begin_quiet_time(now) }
     return @start(now)
   }
 
   // Nobody can have meant an item that had its turn in the dark, even if it's been enabled since.
-  was_dark = now < @grace_end() and @left is some(turn) and not turn.was_lit
   if switch is :select and (was_dark or not @offers(cursor.item())) { return @outcome() }
 
   activated = if switch is :select and cursor.item() is :control(control) {
@@ -294,6 +343,7 @@ pub fn Scanner.deadline(self) -> MonotonicTime? {
   // Some of that time is clear of the last item's grace period.
   claim if result is some(due) and due < MonotonicTime.distant_future() { @grace_end() < due }
 
+  if @hold is not none { return none }
   cursor = try @cursor
   timing = try @settings.timing
   pause = if cursor.is_at_first_item() { timing.first_pause } else { 0s }
@@ -318,6 +368,14 @@ fn Scanner.aimed_at(self, time: MonotonicTime) -> Cursor? {
   left = try @left
   if time >= left.from { left.cursor } else { none }
 }
+
+// Whether a press at this time is for the item just left, and that was dark when its turn ended.
+fn Scanner.is_late_for_dark_turn(self, time: MonotonicTime) -> Bool {
+  time < @grace_end() and @left is some(turn) and not turn.was_lit
+}
+
+// Whether a press or a hold that begins at this time counts.
+fn Scanner.is_listening(self, time: MonotonicTime) -> Bool { @hold is none and time >= @quiet_end }
 
 fn Scanner.grace_end(self) -> MonotonicTime {
   if @left is not none and @settings.timing is some(timing) {

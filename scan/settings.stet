@@ -8,6 +8,8 @@ pub data Settings {
   timing: Timing? = Timing {},
   // How many times the highlight goes through a group before it backs out.
   passes: Int = 2,
+  // A switch that comes up sooner than this was only brushed.
+  least_hold: Duration = 0s,
   // For this long after a press takes effect, no other can begin.
   quiet_time: Duration = 0s,
 }
@@ -24,7 +26,7 @@ pub data Timing {
   grace: Duration = 150ms,
 }
 
-pub type BadSetting = group_size | passes | dwell | first_pause | grace | quiet_time
+pub type BadSetting = group_size | passes | dwell | first_pause | grace | least_hold | quiet_time
 
 BadSetting is Shown {
   fn text(self) -> Text {
@@ -34,6 +36,7 @@ BadSetting is Shown {
       :dwell => "dwell has to be more than 0s"
       :first_pause => "first_pause can't be negative"
       :grace => "grace has to be at least 0s, and less than dwell"
+      :least_hold => "least_hold can't be negative"
       :quiet_time => "quiet_time can't be negative"
     }
   }
@@ -43,12 +46,14 @@ pub fn Settings.problem(self) -> BadSetting? {
   // Nothing is refused that a person could scan with, however slow or patient they need it to be.
   claim (result is none)
     == (@passes >= 1
+      and @least_hold >= 0s
       and @quiet_time >= 0s
       and (if @layout is :groups(most) { most >= 2 })
       and if @timing is some(pace) { 0s <= pace.grace < pace.dwell and pace.first_pause >= 0s })
 
   if @layout is :groups(most) and most < 2 { return :group_size }
   if @passes < 1 { return :passes }
+  if @least_hold < 0s { return :least_hold }
   if @quiet_time < 0s { return :quiet_time }
   timing = try @timing
   if timing.dwell <= 0s { return :dwell }

@@ -28,7 +28,7 @@ fn Pace.timing(self) -> Timing {
 }
 
 // How a person works their switches. With none, those settings are left at their defaults.
-pub data Grip { quiet_time: Pause }
+pub data Grip { least_hold: Brief, quiet_time: Pause }
 
 pub data Setup {
   keys: List<Key>,
@@ -52,7 +52,7 @@ pub fn Setup.settings(self) -> Settings {
   }
 
   grip = @grip else return plain
-  Settings { ..plain, quiet_time: grip.quiet_time * 1ms }
+  Settings { ..plain, least_hold: grip.least_hold * 1ms, quiet_time: grip.quiet_time * 1ms }
 }
 
 pub fn Setup.person(self) -> Person { Person(@controls(), @settings()) }
@@ -70,6 +70,24 @@ pub type Event =
   | wait                   // A tick at the deadline.
   | queued(Switch, Pause)  // A press that was made this long ago.
   | change(Change)
+
+// Anything that can happen, with holds among it. A report that waited in a queue has an age.
+pub type Action = event(Event) | down(Switch, Pause?) | up(Switch, Pause?)
+
+// A hold is drawn whole too, since a down and its up would seldom be drawn close together.
+pub type Step = one(Pause, Action) | hold(Pause, Switch, during: Event?, length: Pause)
+
+pub fn Step.actions(self) -> List<(Pause, Action)> {
+  match self {
+    :one(pause, action) => [(pause, action)]
+    :hold(pause, switch, during, length) => {
+      var actions: List<(Pause, Action)> = [(pause, :down(switch, none))]
+      if during is some(event) { actions.push((0, :event(event))) }
+      actions.push((length, :up(switch, none)))
+      actions
+    }
+  }
+}
 
 pub data Person {
   scanner: Scanner,
@@ -101,6 +119,22 @@ pub fn Person.act(edit self, pause: Pause, event: Event) -> Outcome {
       @apply(change)
       @scanner.update(@controls)
     }
+  }
+}
+
+// When a report that's passed now was made.
+pub fn Person.stamp(self, age: Pause?) -> MonotonicTime { @now - (age else 0) * 1ms }
+
+pub fn Person.perform(edit self, pause: Pause, action: Action) -> Outcome {
+  if action is not :event(_) {
+    @now += pause * 1ms
+    @ready = @now + @settings.quiet_time
+  }
+
+  match action {
+    :event(event) => @act(pause, event)
+    :down(switch, age) => @scanner.down(@stamp(age), switch)
+    :up(switch, age) => @scanner.up(@stamp(age), switch)
   }
 }
 

@@ -2,7 +2,7 @@
 import switchscan { Highlight, Outcome, Scanner, Settings }
 import ../scan/helpers { grid, ms }
 
-const careful = Settings { order: :by_position, quiet_time: 300ms }
+const careful = Settings { order: :by_position, least_hold: 200ms, quiet_time: 300ms }
 
 // The top row is lit, with deadline 1500.
 fn started(chosen: Settings = careful) -> Scanner {
@@ -72,7 +72,144 @@ test "with no quiet time, a press from before the last one still starts a scan" 
   expect scanner.press(ms(600)) == lit("abc", 2500)
 }
 
+// As it is after case 1: "a" is lit, with deadline 3500, and it's quiet until 2000.
+fn in_top_row() -> Scanner {
+  var scanner = started()
+  _ = scanner.down(ms(1400))
+  _ = scanner.up(ms(1700))
+  scanner
+}
+
+test "1: a slow press is for the item that was lit at the down" {
+  var scanner = started()
+  expect scanner.down(ms(1400)) == lit("abc", none)
+  expect scanner.tick(ms(1500)) == lit("abc", none)
+  expect scanner.up(ms(1700)) == lit("a", 3500)
+}
+
+test "2: a brush leaves the old deadline, even if that's past" {
+  var scanner = started()
+  _ = scanner.down(ms(400))
+  expect scanner.up(ms(599)) == lit("abc", 1500)
+  _ = scanner.down(ms(1400))
+  expect scanner.up(ms(1550)) == lit("abc", 1500)
+  expect scanner.tick(ms(1550)) == lit("def", 2550)
+}
+
+test "2: a hold of just the least hold is a press" {
+  var scanner = started()
+  _ = scanner.down(ms(400))
+  expect scanner.up(ms(600)) == lit("a", 2400)
+}
+
+test "3: the grace period goes by the down, and outlasts a brush" {
+  (down, expected) = each((1649, "a"), (1650, "d"))
+  var scanner = started()
+  expect scanner.tick(ms(1500)) == lit("def", 2500)
+  _ = scanner.down(ms(1510))
+  expect scanner.up(ms(1530)) == lit("def", 2500)
+  _ = scanner.down(ms(down))
+  expect scanner.up(ms(2000)) == lit(expected, 3800)
+}
+
+test "4: a hold that begins in quiet time is ignored whole" {
+  var scanner = in_top_row()
+  expect scanner.down(ms(1999)) == lit("a", 3500)
+  expect scanner.down(ms(2100)) == lit("a", 3500)
+  expect scanner.tick(ms(3500)) == lit("b", 4500)
+  expect scanner.up(ms(4000)) == lit("b", 4500)
+}
+
+test "4: a hold that begins as quiet time ends counts" {
+  var scanner = in_top_row()
+  _ = scanner.down(ms(2000))
+  expect scanner.up(ms(2200)) == chose("a")
+  expect scanner.start(ms(2200)) == lit("abc", 4000)
+}
+
+test "6: a control that's disabled during a hold isn't activated" {
+  var scanner = in_top_row(), all = grid("abc/def")
+  _ = scanner.down(ms(2500))
+  all[0].is_enabled = false
+  _ = scanner.update(all)
+  expect scanner.up(ms(2800)) == lit("", 3500)
+}
+
+test "6: a hold is ignored once the caller starts a scan" {
+  var scanner = in_top_row()
+  _ = scanner.down(ms(2500))
+  expect scanner.start(ms(2600)) == lit("abc", 4100)
+  expect scanner.down(ms(2650)) == lit("abc", 4100)
+  expect scanner.up(ms(2900)) == lit("abc", 4100)
+}
+
+test "a hold starts a scan at its up, unless it's a brush or the caller has stopped" {
+  var scanner = Scanner(grid("abc/def"), careful)
+  _ = scanner.down(ms(0))
+  expect scanner.up(ms(199)) == lit("", none)
+  _ = scanner.down(ms(200))
+  _ = scanner.stop()
+  expect scanner.up(ms(500)) == lit("", none)
+  _ = scanner.down(ms(600))
+  expect scanner.up(ms(800)) == lit("abc", 2600)
+}
+
+test "a hold doesn't select what was dark at the down, even if it's enabled again" {
+  var scanner = in_top_row(), down = 2500, unchanged = lit("a", 3500)
+  _ = scanner.update(grid(".bc/def"))
+  if each(false, true) {
+    _ = scanner.tick(ms(3500))
+    (down, unchanged) = (3600, lit("b", 4500))
+  }
+
+  _ = scanner.down(ms(down))
+  _ = scanner.update(grid("abc/def"))
+  expect scanner.up(ms(down + 300)) == unchanged
+}
+
+test "7: a hold that begins during another is ignored, and single presses keep the quiet time" {
+  var scanner = started(Settings { ..careful, timing: none })
+  expect scanner.down(ms(100), :next) == lit("abc", none)
+  expect scanner.down(ms(150)) == lit("abc", none)
+  expect scanner.up(ms(400), :next) == lit("def", none)
+  expect scanner.up(ms(900)) == lit("def", none)
+  for made in [1000, 1040, 1080] { expect scanner.press(ms(made)) == lit("d", none) }
+  expect scanner.press(ms(1300)) == chose("d")
+}
+
+test "a hold blocks a single press, and an ignored hold blocks nothing" {
+  var scanner = in_top_row()
+  _ = scanner.down(ms(1800), :back)
+  _ = scanner.down(ms(2000), :next)
+  expect scanner.press(ms(2100)) == lit("a", none)
+  expect scanner.up(ms(2200), :next) == lit("b", 3500)
+  expect scanner.press(ms(2500)) == chose("b")
+}
+
+test "key repeat doesn't restart a hold, and an up with no down doesn't end one" {
+  var scanner = started()
+  expect scanner.up(ms(300)) == lit("abc", 1500)
+  holding = scanner.down(ms(400))
+  expect scanner.up(ms(500), :next) == holding and scanner.down(ms(550)) == holding
+  expect scanner.up(ms(600)) == lit("a", 2400)
+  expect scanner.up(ms(1000)) == lit("a", 2400)
+}
+
+test "an up that's stamped before its down counts as stamped at the down" {
+  (least_hold, expected) = each((0s, lit("a", 2300)), (1us, lit("abc", 1500)))
+  var scanner = started(Settings { ..careful, least_hold })
+  _ = scanner.down(ms(500))
+  expect scanner.up(ms(100)) == expected
+}
+
+test "8: by default, any hold is a press" {
+  var scanner = started(Settings { order: :by_position })
+  expect scanner.down(ms(100)) == lit("abc", none)
+  expect scanner.up(ms(100)) == lit("a", 1600)
+}
+
 test "8: bad settings are refused, with or without a timer" {
   chosen = Settings { ..careful, timing: each(careful.timing, none) }
+  expect Scanner([], Settings { ..chosen, least_hold: -1ms }) fails :least_hold
   expect Scanner([], Settings { ..chosen, quiet_time: -1ms }) fails :quiet_time
 }

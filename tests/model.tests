@@ -3,7 +3,7 @@
 import switchscan { Control, Highlight, Outcome, Settings, Switch }
 import ../scan/layout
 import ../scan/tree { Item }
-import ./helpers { Event, Pause, Setup }
+import ./helpers { Action, Event, Pause, Setup, Step }
 
 type Node { ids: List<Text>, uses: Int, inside: List<Node> = [] }
 
@@ -45,6 +45,11 @@ fn Position.step(edit self, passes: Int) {
   if level.turns.is_empty() { @leave(passes) }
 }
 
+// The item that a press is for, and what the person saw there.
+type Aim { position: Position, seen: Highlight }
+
+type Hold { switch: Switch, down: MonotonicTime, aim: Aim, is_ignored: Bool }
+
 type Model {
   settings: Settings,
   enabled: List<Control>,
@@ -55,6 +60,8 @@ type Model {
   earlier: (Position, MonotonicTime, Highlight)? = none,
   // The stamp of every press that took effect.
   presses: List<MonotonicTime> = [],
+  // One for each switch that's down.
+  holds: List<Hold> = [],
 }
 
 fn Model.lit_in(self, node: Node) -> List<Text> {
@@ -68,7 +75,10 @@ fn Model.highlight(self) -> Highlight {
   if node.inside.is_empty() { :control(lit[0]) } else { :group(lit) }
 }
 
+fn Model.is_held(self) -> Bool { @holds.any(hold => not hold.is_ignored) }
+
 fn Model.deadline(self) -> MonotonicTime? {
+  if @is_held() { return none }
   (level, timing) = (try @position.levels.last(), try @settings.timing)
   is_first = level.is_fresh or level.turns[0] == 0
   from = @quiet_ends().filter(end => end > @moved).max() else @moved
@@ -114,16 +124,26 @@ fn Model.tick(edit self, now: MonotonicTime) {
   }
 }
 
-// Returns the control that the press activates.
-fn Model.press(edit self, made: MonotonicTime, switch: Switch) -> Text? {
-  if @is_quiet(made) { return none }
-  var position = Position {}, seen = @highlight()
-  if made >= @opens() {
-    position = copy @position
-  } else if @earlier is some((was, from, lit)) and made >= from {
-    (position, seen) = (copy was, lit)
-  }
+fn Model.aim(self, made: MonotonicTime) -> Aim {
+  if made >= @opens() { return Aim { position: @position, seen: @highlight() } }
+  if @earlier is some((position, from, seen)) and made >= from { return Aim { position, seen } }
+  Aim { position: Position {}, seen: :nothing }
+}
 
+// These return the control that's activated.
+fn Model.press(edit self, made: MonotonicTime, switch: Switch) -> Text? {
+  if @is_quiet(made) or @is_held() { none } else { @take_effect(@aim(made), made, switch) }
+}
+
+fn Model.up(edit self, made: MonotonicTime, switch: Switch) -> Text? {
+  hold = @holds.remove(try @holds.find_where(other => other.switch == switch))
+  length = max(made - hold.down, 0s)
+  if hold.is_ignored or length < @settings.least_hold { return none }
+  @take_effect(hold.aim, hold.down + length, switch)
+}
+
+fn Model.take_effect(edit self, aim: Aim, made: MonotonicTime, switch: Switch) -> Text? {
+  var position = copy aim.position
   node = position.node() else {
     if @position.levels.is_empty() and switch is not :back {
       @start(made)
@@ -136,7 +156,7 @@ fn Model.press(edit self, made: MonotonicTime, switch: Switch) -> Text? {
   match switch {
     :next => position.step(@settings.passes)
     :back => position.leave(@settings.passes)
-    :select if seen is :nothing or @lit_in(node).is_empty() => return none
+    :select if aim.seen is :nothing or @lit_in(node).is_empty() => return none
     :select if node.inside.is_empty() => {
       @go(Position {}, made)
       @presses.push(made)
@@ -150,30 +170,65 @@ fn Model.press(edit self, made: MonotonicTime, switch: Switch) -> Text? {
   none
 }
 
+fn Model.down(edit self, made: MonotonicTime, switch: Switch) {
+  if @holds.any(hold => hold.switch == switch) { return }
+  is_ignored = @is_quiet(made) or @is_held()
+  @holds.push(Hold { switch, down: made, aim: @aim(made), is_ignored })
+}
+
+fn Model.ignore_holds(edit self) {
+  for edit hold in @holds { hold.is_ignored = true }
+}
+
 // What the program does of its own accord before an event. Mostly it's nothing, so that scans last.
 type Interruption = Int where 0 <= it < 24
 const starting = 5
 const stopping = 6
 
 test "a scanner agrees with the model" (setup: Setup, events: List<(Interruption, Pause, Event)>) {
+  compare(
+    setup,
+    events.map(((interruption, pause, event)) => (interruption, pause, Action.event(event))),
+  )
+}
+
+test "a scanner agrees with the model when switches are held" (
+  setup: Setup,
+  steps: List<(Step, Interruption)>,
+) {
+  // An interruption comes before the step's last action, which puts it inside a whole hold.
+  var actions = List<(Interruption, Pause, Action)>()
+  for (step, interruption) in steps {
+    for (pause, action) in step.actions() { actions.push((0, pause, action)) }
+    actions[actions.size - 1].0 = interruption
+  }
+
+  compare(setup, actions)
+}
+
+fn compare(setup: Setup, actions: [(Interruption, Pause, Action)]) {
   var person = setup.person()
   var model = Model { settings: person.settings, enabled: person.enabled() }
-  for (interruption, pause, event) in events {
+  for (interruption, pause, action) in actions {
     if interruption == starting {
+      model.ignore_holds()
       model.start(person.now)
       expect person.scanner.start(person.now) == model.outcome()
     } else if interruption == stopping {
+      model.ignore_holds()
       model.go(Position {}, model.moved)
       expect person.scanner.stop() == model.outcome()
     }
 
-    outcome = person.act(pause, event)
+    outcome = person.perform(pause, action)
     var activated: Text? = none
-    match event {
-      :input(:tick) | :wait => model.tick(person.now)
-      :input(:press(switch)) => activated = model.press(person.now, switch)
-      :queued(switch, age) => activated = model.press(person.now - age * 1ms, switch)
-      :change(_) => model.enabled = person.enabled()
+    match action {
+      :event(:input(:tick) | :wait) => model.tick(person.now)
+      :event(:input(:press(switch))) => activated = model.press(person.now, switch)
+      :event(:queued(switch, age)) => activated = model.press(person.stamp(age), switch)
+      :event(:change(_)) => model.enabled = person.enabled()
+      :down(switch, age) => model.down(person.stamp(age), switch)
+      :up(switch, age) => activated = model.up(person.stamp(age), switch)
     }
 
     expect outcome == model.outcome(activated)
