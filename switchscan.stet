@@ -101,7 +101,13 @@ type Hold {
   down: MonotonicTime,
   // Whether the person hadn't seen that item lit by then.
   was_dark: Bool,
+  stage: Stage = :aiming,
 }
+
+type Stage =
+  | aiming      // The hold has done nothing yet.
+  | backed_out  // A tick at the back hold left the group. The up begins that group's turn.
+  | spent       // That tick found no group to leave.
 
 // Makes a scanner that rests until a press, or a call of `start`.
 pub fn Scanner.new(all: [Control], take chosen: Settings = Settings {}) -> Scanner
@@ -193,6 +199,7 @@ pub fn Scanner.stop(edit self) -> Outcome {
 
 // Moves the highlight on if its deadline has come. However late the call is, it moves just one
 // step, and the next item gets its full time, since nobody can choose what they haven't seen.
+// During a hold, the only deadline is the back hold's, and there it backs out.
 pub fn Scanner.tick(edit self, now: MonotonicTime) -> Outcome {
   claim result.highlight == @highlight() and result.deadline == @deadline()
   claim result.activated is none
@@ -202,7 +209,14 @@ pub fn Scanner.tick(edit self, now: MonotonicTime) -> Outcome {
     identical(self, old self)
   }
 
-  if @cursor is some(cursor) and @deadline() is some(deadline) and now >= deadline {
+  deadline = @deadline() else return @outcome()
+  if now < deadline { return @outcome() }
+
+  if @hold is some(hold) {
+    aim = @aimed_at(hold.down)
+    @hold = Hold { ..hold, stage: if aim is none { :spent } else { :backed_out } }
+    if aim is some(cursor) { @move_to(cursor.leave(), now) }
+  } else if @cursor is some(cursor) {
     left = Turn { cursor, from: @grace_end(), was_lit: @offers(cursor.item()) }
     @move_to(cursor.next(@settings.passes), now, left)
   }
@@ -266,14 +280,35 @@ pub fn Scanner.down(edit self, now: MonotonicTime, switch: Switch = :select) -> 
 }
 
 // Reports that a switch came up at `now`. If its hold lasted the least hold, that's a press of it.
+// If it's select and lasted the back hold, it's a press of `back`, unless a tick has made that.
 pub fn Scanner.up(edit self, now: MonotonicTime, switch: Switch = :select) -> Outcome {
   ending = if @hold?.switch == switch { @hold.take() } else { none }
   _ = @held.swap_remove(switch)
   hold = ending else return @outcome()
 
   ended = max(now, hold.down)
-  if ended - hold.down < @settings.least_hold { return @outcome() }
-  @act(switch, aimed: hold.down, was_dark: hold.was_dark, now: ended)
+  match hold.stage {
+    :aiming => if @meaning(switch, ended - hold.down) is some(pressed) {
+      return @act(pressed, aimed: hold.down, was_dark: hold.was_dark, now: ended)
+    }
+    :backed_out => {
+      @move_to(@cursor, ended)
+      @begin_quiet_time(ended)
+    }
+    :spent => {}
+  }
+
+  @outcome()
+}
+
+// The switch that a hold of this length is a press of. It's none for a brush.
+fn Scanner.meaning(self, switch: Switch, length: Duration) -> Switch? {
+  if length < @settings.least_hold { return none }
+  if switch is :select and @settings.back_hold is some(long) and length >= long {
+    :back
+  } else {
+    switch
+  }
 }
 
 // Carries out a press at `now`, on the item that it was for at the time `aimed`.
@@ -343,7 +378,11 @@ pub fn Scanner.deadline(self) -> MonotonicTime? {
   // Some of that time is clear of the last item's grace period.
   claim if result is some(due) and due < MonotonicTime.distant_future() { @grace_end() < due }
 
-  if @hold is not none { return none }
+  if @hold is some(hold) {
+    if hold.switch is not :select or hold.stage is not :aiming { return none }
+    return hold.down + try @settings.back_hold
+  }
+
   cursor = try @cursor
   timing = try @settings.timing
   pause = if cursor.is_at_first_item() { timing.first_pause } else { 0s }

@@ -12,6 +12,8 @@ pub data Settings {
   least_hold: Duration = 0s,
   // For this long after a press takes effect, no other can begin.
   quiet_time: Duration = 0s,
+  // Holding select for this long is a press of the back switch.
+  back_hold: Duration? = none,
 }
 
 // Some people would rather have a longer scan that's always the same.
@@ -26,7 +28,15 @@ pub data Timing {
   grace: Duration = 150ms,
 }
 
-pub type BadSetting = group_size | passes | dwell | first_pause | grace | least_hold | quiet_time
+pub type BadSetting =
+  | group_size
+  | passes
+  | dwell
+  | first_pause
+  | grace
+  | least_hold
+  | quiet_time
+  | back_hold
 
 BadSetting is Shown {
   fn text(self) -> Text {
@@ -38,6 +48,7 @@ BadSetting is Shown {
       :grace => "grace has to be at least 0s, and less than dwell"
       :least_hold => "least_hold can't be negative"
       :quiet_time => "quiet_time can't be negative"
+      :back_hold => "back_hold has to be longer than least_hold"
     }
   }
 }
@@ -48,6 +59,7 @@ pub fn Settings.problem(self) -> BadSetting? {
     == (@passes >= 1
       and @least_hold >= 0s
       and @quiet_time >= 0s
+      and (if @back_hold is some(long) { long > @least_hold })
       and (if @layout is :groups(most) { most >= 2 })
       and if @timing is some(pace) { 0s <= pace.grace < pace.dwell and pace.first_pause >= 0s })
 
@@ -55,6 +67,9 @@ pub fn Settings.problem(self) -> BadSetting? {
   if @passes < 1 { return :passes }
   if @least_hold < 0s { return :least_hold }
   if @quiet_time < 0s { return :quiet_time }
+
+  // Otherwise every hold would be a brush or would back out, and none could select.
+  if @back_hold is some(long) and long <= @least_hold { return :back_hold }
   timing = try @timing
   if timing.dwell <= 0s { return :dwell }
   if timing.first_pause < 0s { return :first_pause }

@@ -28,7 +28,7 @@ fn Pace.timing(self) -> Timing {
 }
 
 // How a person works their switches. With none, those settings are left at their defaults.
-pub data Grip { least_hold: Brief, quiet_time: Pause }
+pub data Grip { least_hold: Brief, quiet_time: Pause, back_margin: Pause? }
 
 pub data Setup {
   keys: List<Key>,
@@ -52,7 +52,12 @@ pub fn Setup.settings(self) -> Settings {
   }
 
   grip = @grip else return plain
-  Settings { ..plain, least_hold: grip.least_hold * 1ms, quiet_time: grip.quiet_time * 1ms }
+  Settings {
+    ..plain,
+    least_hold: grip.least_hold * 1ms,
+    quiet_time: grip.quiet_time * 1ms,
+    back_hold: grip.back_margin.map(margin => (grip.least_hold + margin + 1) * 1ms),
+  }
 }
 
 pub fn Setup.person(self) -> Person { Person(@controls(), @settings()) }

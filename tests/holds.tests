@@ -2,7 +2,12 @@
 import switchscan { Highlight, Outcome, Scanner, Settings }
 import ../scan/helpers { grid, ms }
 
-const careful = Settings { order: :by_position, least_hold: 200ms, quiet_time: 300ms }
+const careful = Settings {
+  order: :by_position,
+  least_hold: 200ms,
+  quiet_time: 300ms,
+  back_hold: 2s,
+}
 
 // The top row is lit, with deadline 1500.
 fn started(chosen: Settings = careful) -> Scanner {
@@ -82,8 +87,8 @@ fn in_top_row() -> Scanner {
 
 test "1: a slow press is for the item that was lit at the down" {
   var scanner = started()
-  expect scanner.down(ms(1400)) == lit("abc", none)
-  expect scanner.tick(ms(1500)) == lit("abc", none)
+  expect scanner.down(ms(1400)) == lit("abc", 3400)
+  expect scanner.tick(ms(1500)) == lit("abc", 3400)
   expect scanner.up(ms(1700)) == lit("a", 3500)
 }
 
@@ -125,6 +130,75 @@ test "4: a hold that begins as quiet time ends counts" {
   _ = scanner.down(ms(2000))
   expect scanner.up(ms(2200)) == chose("a")
   expect scanner.start(ms(2200)) == lit("abc", 4000)
+}
+
+test "5: the tick backs out of a long hold, and the group's turn dates from the up" {
+  var scanner = in_top_row()
+  expect scanner.down(ms(2500)) == lit("a", 4500)
+  expect scanner.tick(ms(4499)) == lit("a", 4500)
+  expect scanner.tick(ms(4500)) == lit("abc", none)
+  expect scanner.tick(ms(8000)) == lit("abc", none)
+  expect scanner.press(ms(8500)) == lit("abc", none)
+  expect scanner.up(ms(9000)) == lit("abc", 10_800)
+}
+
+test "5: without that tick, the up backs out" {
+  (up, expected) = each((4500, lit("abc", 6300)), (4499, chose("a")))
+  var scanner = in_top_row()
+  _ = scanner.down(ms(2500))
+  expect scanner.up(ms(up)) == expected
+}
+
+test "once a tick has backed out, an up with an earlier stamp doesn't select too" {
+  var scanner = in_top_row()
+  _ = scanner.down(ms(2500))
+  _ = scanner.tick(ms(4500))
+  expect scanner.up(ms(3000)) == lit("abc", 6000)
+}
+
+test "a long hold ends a scan from the outermost group, and then it's quiet" {
+  var scanner = started()
+  _ = scanner.down(ms(500))
+  if each(false, true) { expect scanner.tick(ms(2500)) == lit("", none) }
+  expect scanner.up(ms(3000)) == lit("", none)
+  expect scanner.press(ms(3299)) == lit("", none)
+  expect scanner.press(ms(3300)) == lit("abc", 5100)
+}
+
+test "between scans, a long hold starts no scan and no quiet time" {
+  var scanner = Scanner(grid("abc/def"), careful)
+  expect scanner.down(ms(0)) == lit("", 2000)
+  if each(false, true) { expect scanner.tick(ms(2000)) == lit("", none) }
+  expect scanner.up(ms(2500)) == lit("", none)
+  expect scanner.press(ms(2500)) == lit("abc", 4300)
+}
+
+test "a long hold that's a little late doesn't leave two groups" {
+  var scanner = started(Settings { ..careful, passes: 1 })
+  _ = scanner.press(ms(0))
+  for due in [1800, 2800] { _ = scanner.tick(ms(due)) }
+  expect scanner.tick(ms(3800)) == lit("abc", 5300)
+  _ = scanner.down(ms(3900))
+  if each(false, true) { expect scanner.tick(ms(5900)) == lit("abc", none) }
+  expect scanner.up(ms(6000)) == lit("abc", 7800)
+}
+
+test "the back hold needs no timer, and is only for select" {
+  var scanner = started(Settings { ..careful, timing: none })
+  _ = scanner.press(ms(0))
+  expect scanner.down(ms(500), :next) == lit("a", none)
+  expect scanner.up(ms(5000), :next) == lit("b", none)
+  expect scanner.down(ms(6000)) == lit("b", 8000)
+  expect scanner.tick(ms(8000)) == lit("abc", none)
+}
+
+test "a hold that has backed out is ignored too once the caller starts a scan" {
+  var scanner = in_top_row()
+  _ = scanner.down(ms(2500))
+  _ = scanner.tick(ms(4500))
+  expect scanner.start(ms(4600)) == lit("abc", 6100)
+  expect scanner.up(ms(5000)) == lit("abc", 6100)
+  expect scanner.press(ms(5000)) == lit("a", 6800)
 }
 
 test "6: a control that's disabled during a hold isn't activated" {
@@ -212,4 +286,6 @@ test "8: bad settings are refused, with or without a timer" {
   chosen = Settings { ..careful, timing: each(careful.timing, none) }
   expect Scanner([], Settings { ..chosen, least_hold: -1ms }) fails :least_hold
   expect Scanner([], Settings { ..chosen, quiet_time: -1ms }) fails :quiet_time
+  expect Scanner([], Settings { ..chosen, back_hold: each(-1ms, 200ms) }) fails :back_hold
+  expect Scanner([], Settings { ..chosen, back_hold: 201ms }) succeeds
 }

@@ -48,7 +48,14 @@ fn Position.step(edit self, passes: Int) {
 // The item that a press is for, and what the person saw there.
 type Aim { position: Position, seen: Highlight }
 
-type Hold { switch: Switch, down: MonotonicTime, aim: Aim, is_ignored: Bool }
+type Hold {
+  switch: Switch,
+  down: MonotonicTime,
+  aim: Aim,
+  is_ignored: Bool,
+  // Once a tick has pressed `back` for it, whether that took effect.
+  went_back: Bool? = none,
+}
 
 type Model {
   settings: Settings,
@@ -78,7 +85,15 @@ fn Model.highlight(self) -> Highlight {
 fn Model.is_held(self) -> Bool { @holds.any(hold => not hold.is_ignored) }
 
 fn Model.deadline(self) -> MonotonicTime? {
-  if @is_held() { return none }
+  if @is_held() {
+    hold = try @holds.first_where(other => other.switch is :select and not other.is_ignored)
+    return if hold.went_back is none {
+      @settings.back_hold.map(long => hold.down + long)
+    } else {
+      none
+    }
+  }
+
   (level, timing) = (try @position.levels.last(), try @settings.timing)
   is_first = level.is_fresh or level.turns[0] == 0
   from = @quiet_ends().filter(end => end > @moved).max() else @moved
@@ -117,7 +132,15 @@ fn Model.start(edit self, now: MonotonicTime) {
 }
 
 fn Model.tick(edit self, now: MonotonicTime) {
-  if @deadline() is some(due) and now >= due {
+  due = @deadline() else return
+  if now < due { return }
+  if @holds.find_where(hold => not hold.is_ignored) is some(place) {
+    var position = copy @holds[place].aim.position
+    @holds[place].went_back = not position.levels.is_empty()
+    if position.levels.is_empty() { return }
+    position.leave(@settings.passes)
+    @go(position, now)
+  } else {
     earlier = (@position, @opens(), @highlight())
     @position.step(@settings.passes)
     (@moved, @earlier) = (now, earlier)
@@ -138,8 +161,23 @@ fn Model.press(edit self, made: MonotonicTime, switch: Switch) -> Text? {
 fn Model.up(edit self, made: MonotonicTime, switch: Switch) -> Text? {
   hold = @holds.remove(try @holds.find_where(other => other.switch == switch))
   length = max(made - hold.down, 0s)
-  if hold.is_ignored or length < @settings.least_hold { return none }
-  @take_effect(hold.aim, hold.down + length, switch)
+  if hold.is_ignored { return none }
+  if hold.went_back is some(took_effect) {
+    if took_effect {
+      @moved = max(@moved, hold.down + length)
+      @presses.push(hold.down + length)
+    }
+
+    return none
+  }
+
+  if length < @settings.least_hold { return none }
+  is_long = @settings.back_hold is some(long) and length >= long
+  @take_effect(
+    hold.aim,
+    hold.down + length,
+    if switch is :select and is_long { :back } else { switch },
+  )
 }
 
 fn Model.take_effect(edit self, aim: Aim, made: MonotonicTime, switch: Switch) -> Text? {
