@@ -101,6 +101,8 @@ pub data Person {
   now: MonotonicTime,
   // By this time, the quiet time of their last press is over.
   ready: MonotonicTime = MonotonicTime.distant_past(),
+  // Whether the presses that they mean are reported as a down and an up.
+  is_holding: Bool = false,
 }
 
 pub fn Person.new(controls: [Control], settings: Settings) -> Person {
@@ -166,7 +168,33 @@ fn Person.apply(edit self, change: Change) {
 }
 
 // Presses a switch on purpose.
-fn Person.work(edit self, switch: Switch) -> Outcome { @act(0, :input(:press(switch))) }
+fn Person.work(edit self, switch: Switch) -> Outcome {
+  if not @is_holding { return @act(0, :input(:press(switch))) }
+  expect @scanner.down(@now, switch).activated is none
+  @lift_after(@settings.least_hold, switch)
+}
+
+// Keeps a switch down for this long, with the program's timer running, and then lets it go.
+pub fn Person.lift_after(edit self, length: Duration, switch: Switch) -> Outcome {
+  @now += length
+  while @scanner.deadline() is some(due) and due <= @now {
+    expect @scanner.tick(due).activated is none
+  }
+
+  @perform(0, :up(switch, none))
+}
+
+// Takes these steps, lets go of every switch, and waits until a new hold is sure to be for what's
+// lit.
+pub fn Person.settle_after(edit self, steps: [Step]) {
+  for step in steps {
+    for (pause, action) in step.actions() { _ = @perform(pause, action) }
+  }
+
+  for switch in Switch.all { _ = @perform(0, :up(switch, none)) }
+  @now = max(@now + @grace(), @ready)
+  @is_holding = true
+}
 
 // Waits for the highlight to move, or steps it if there's no timer.
 pub fn Person.pass(edit self) {

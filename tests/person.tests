@@ -1,6 +1,6 @@
 // Tries the rules in NOTES.md from a person's side: all that these tests see is the highlight.
-import switchscan { Control, Highlight, Rect, Settings }
-import ./helpers { Event, Input, Key, Pace, Pause, Person, Setup }
+import switchscan { Control, Highlight, Outcome, Rect, Settings, Switch }
+import ./helpers { Event, Grip, Input, Key, Pace, Pause, Person, Setup, Step }
 
 test "whatever came before, passing ends the scan, and then any control can be chosen" (
   setup: Setup,
@@ -147,6 +147,72 @@ test "however late a press is handled, it activates only a control that was lit 
     expect sights.any(
       sight => sight.lit == :control(id) and sight.from <= made <= sight.until + person.grace()
     )
+  }
+}
+
+test "whatever came before, any control can be chosen by holds" (setup: Setup, steps: List<Step>) {
+  is_late = each(false, true)
+  var person = setup.person()
+  person.settle_after(steps)
+  while person.scanner.is_scanning() { person.pass() }
+  for control in person.enabled() { _ = person.choose(control.id, is_late) }
+}
+
+test "a long hold leaves the group that a short one entered, and goes no further" (
+  setup: Setup,
+  grip: Grip,
+  steps: List<Step>,
+  extra: Pause,
+) {
+  var person =
+    Setup { ..setup, grip: Grip { ..grip, back_margin: grip.back_margin else 0 } }.person()
+  back_hold = person.settings.back_hold else panic("it was just set")
+  person.settle_after(steps)
+  if not person.scanner.is_scanning() { _ = person.scanner.start(person.now) }
+  group = person.scanner.highlight()
+  if group is not :group(_) { return }
+
+  _ = person.scanner.down(person.now)
+  expect person.lift_after(person.settings.least_hold, :select).activated is none
+  person.now = person.ready
+  _ = person.scanner.down(person.now)
+  outcome = person.lift_after(back_hold + back_hold * extra, :select)
+  expect outcome.activated is none and outcome.highlight == group
+}
+
+test "a hold activates only the control that was lit at its down, and only once" (
+  setup: Setup,
+  steps: List<Step>,
+  during: List<(Pause, Event)>,
+) {
+  var person = setup.person()
+  person.settle_after(steps)
+  if not person.scanner.is_scanning() { _ = person.scanner.start(person.now) }
+  seen = person.scanner.down(person.now).highlight
+  for (pause, event) in during { expect person.act(pause, event).activated is none }
+
+  outcome = person.perform(0, :up(:select, none))
+  if outcome.activated is some(id) { expect seen == :control(id) and person.can_use(id) }
+  again = person.perform(40, :up(:select, none))
+  expect again == Outcome { ..outcome, activated: none }
+}
+
+test "a tremor of brushes, or of holds that begin in quiet time, changes nothing" (
+  setup: Setup,
+  steps: List<Step>,
+  tremor: List<(Switch, Pause)>,
+) {
+  var person = setup.person()
+  person.settle_after(steps)
+  _ = person.scanner.start(person.now)
+  before = person.scanner.press(person.now, :next)
+  quiet_end = person.now + person.settings.quiet_time
+  if person.enabled().is_empty() { return }
+
+  for (switch, length) in tremor {
+    if person.now >= quiet_end and length * 1ms >= person.settings.least_hold { continue }
+    expect person.perform(0, :down(switch, none)).highlight == before.highlight
+    expect person.perform(length, :up(switch, none)) == before
   }
 }
 
