@@ -85,6 +85,16 @@ pub type Scanner {
   claim if @settings.order is :by_usage and @plan is some(whole) { usage.is_most_used_first(whole) }
   // No turn is backdated to a time when something else was lit.
   claim every pub method { @since >= old @since }
+  // Only a press sets a quiet time, and it's never cut short.
+  claim every pub method except [press, up] { @quiet_end == old @quiet_end }
+  claim every pub method { @quiet_end >= old @quiet_end }
+  claim if @hold is some(hold) { @held.has(hold.switch) and hold.down >= @quiet_end }
+  // Nothing is ignored for a caller who sets no quiet time and reports no down.
+  claim if @settings.quiet_time == 0s { @quiet_end == MonotonicTime.distant_past() }
+  claim every pub method except [down] {
+    if old @hold is none { @hold is none }
+  }
+  claim every pub method except [down, up] { identical(@held, old @held) }
 
 // A past position of the highlight.
 type Turn {
@@ -114,6 +124,10 @@ pub fn Scanner.new(all: [Control], take chosen: Settings = Settings {}) -> Scann
     fails BadSetting | DuplicateId {
   claim succeeds == ((old chosen).problem() is none and controls.has_distinct_ids(all))
   claim if succeeds { not result.is_scanning() and result.left is none }
+  claim if succeeds {
+    result.is_released() and result.quiet_end == MonotonicTime.distant_past()
+  }
+
   claim if succeeds {
     every id: Text { result.enabled.has(id) == controls.is_enabled_in(all, id) }
   }
@@ -179,7 +193,7 @@ fn plan_for(all: [Control], chosen: Settings) -> Item? {
 pub fn Scanner.start(edit self, now: MonotonicTime) -> Outcome {
   claim result.highlight == @highlight() and result.deadline == @deadline()
   claim result.activated is none
-  claim identical(@cursor, @plan.map(whole => Cursor(whole))) and @left is none
+  claim identical(@cursor, @plan.map(whole => Cursor(whole))) and @left is none and @hold is none
   claim @since == max(now, old @since)
 
   @hold = none
@@ -190,7 +204,7 @@ pub fn Scanner.start(edit self, now: MonotonicTime) -> Outcome {
 // Ends the scan, and activates nothing. Any hold is ignored from then on.
 pub fn Scanner.stop(edit self) -> Outcome {
   claim result == Outcome { highlight: :nothing, activated: none, deadline: none }
-  claim not @is_scanning() and @left is none
+  claim not @is_scanning() and @left is none and @hold is none
 
   @hold = none
   @move_to(none, @since)
@@ -203,10 +217,21 @@ pub fn Scanner.stop(edit self) -> Outcome {
 pub fn Scanner.tick(edit self, now: MonotonicTime) -> Outcome {
   claim result.highlight == @highlight() and result.deadline == @deadline()
   claim result.activated is none
-  claim if old @cursor is some(from) and (old self).deadline() is some(due) and now >= due {
-    identical(@cursor, from.next(@settings.passes)) and @since == now
-  } else {
-    identical(self, old self)
+
+  spec is_due = (old self).deadline() is some(due) and now >= due
+  claim if not is_due { identical(self, old self) }
+  claim if is_due and old @hold is none {
+    old @cursor is some(from) and identical(@cursor, from.next(@settings.passes)) and @since == now
+  }
+
+  // At the back hold it leaves the group that the hold was aimed in, and waits for the up.
+  claim if is_due and old @hold is some(hold) {
+    result.deadline is none
+      and if (old self).aimed_at(hold.down) is some(from) {
+        identical(@cursor, from.leave())
+      } else {
+        identical(self, Scanner { ..old self, hold: @hold })
+      }
   }
 
   deadline = @deadline() else return @outcome()
@@ -229,8 +254,11 @@ pub fn Scanner.tick(edit self, now: MonotonicTime) -> Outcome {
 pub fn Scanner.press(edit self, now: MonotonicTime, switch: Switch = :select) -> Outcome {
   claim result.highlight == @highlight() and result.deadline == @deadline()
 
+  spec is_heard = old @hold is none and now >= old @quiet_end
+  claim if not is_heard { identical(self, old self) and result.activated is none }
+
   // Once any grace period is over, selecting activates just the control that's lit.
-  claim if switch is :select and now >= (old self).grace_end() {
+  claim if is_heard and switch is :select and now >= (old self).grace_end() {
     result.activated == if (old self).highlight() is :control(id) { some(id) } else { none }
   }
 
@@ -246,8 +274,14 @@ pub fn Scanner.press(edit self, now: MonotonicTime, switch: Switch = :select) ->
   claim (@since == max(now, old @since) and @left is none)
     or (identical(self, old self) and result.activated is none)
 
+  // A press that moves the highlight or activates begins the quiet time, and none sets another.
+  claim @quiet_end == now + @settings.quiet_time
+    or (@quiet_end == old @quiet_end
+      and (@settings.quiet_time == 0s
+        or (identical(@cursor, old @cursor) and result.activated is none)))
+
   // However long the person takes, each switch does its job, and a step is the timer's own move.
-  claim if old @cursor is some(from) and now >= (old self).grace_end() {
+  claim if is_heard and old @cursor is some(from) and now >= (old self).grace_end() {
     match switch {
       :select if (old self).highlight() is :nothing => identical(self, old self)
       :select => identical(@cursor, from.enter())
@@ -257,7 +291,10 @@ pub fn Scanner.press(edit self, now: MonotonicTime, switch: Switch = :select) ->
   }
 
   // Between scans, and once any grace period is over, a press begins the plan.
-  claim if old @cursor is none and now >= (old self).grace_end() and switch is not :back {
+  claim if is_heard
+      and old @cursor is none
+      and now >= (old self).grace_end()
+      and switch is not :back {
     identical(@cursor, @plan.map(whole => Cursor(whole))) and result.activated is none
   }
 
@@ -269,6 +306,19 @@ pub fn Scanner.press(edit self, now: MonotonicTime, switch: Switch = :select) ->
 // press would be for, and stops the timer. A hold that begins during another, or in quiet time, is
 // ignored whole. Key repeat changes nothing.
 pub fn Scanner.down(edit self, now: MonotonicTime, switch: Switch = :select) -> Outcome {
+  claim result.highlight == @highlight() and result.deadline == @deadline()
+  claim result.activated is none and @held.has(switch)
+  claim identical(self, Scanner { ..old self, held: @held, hold: @hold })
+  claim every other: Switch {
+    other == switch or @held.has(other) == (old @held).has(other)
+  }
+
+  claim if (old @held).has(switch) or old @hold is not none or now < @quiet_end {
+    identical(@hold, old @hold)
+  } else {
+    @hold is some(hold) and hold.switch == switch and hold.down == now and hold.stage is :aiming
+  }
+
   is_repeat = @held.has(switch)
   @held.add(switch)
   if not is_repeat and @is_listening(now) {
@@ -282,6 +332,22 @@ pub fn Scanner.down(edit self, now: MonotonicTime, switch: Switch = :select) -> 
 // Reports that a switch came up at `now`. If its hold lasted the least hold, that's a press of it.
 // If it's select and lasted the back hold, it's a press of `back`, unless a tick has made that.
 pub fn Scanner.up(edit self, now: MonotonicTime, switch: Switch = :select) -> Outcome {
+  claim result.highlight == @highlight() and result.deadline == @deadline()
+  claim every other: Switch {
+    @held.has(other) == (other != switch and (old @held).has(other))
+  }
+
+  claim if result.activated is some(id) {
+    switch is :select and @enabled.has(id) and not @is_scanning() and @left is none
+  }
+
+  // The up of an ignored hold changes nothing, and nor does one with no down.
+  claim if (old @hold)?.switch == switch {
+    @hold is none
+  } else {
+    identical(self, Scanner { ..old self, held: @held }) and result.activated is none
+  }
+
   ending = if @hold?.switch == switch { @hold.take() } else { none }
   _ = @held.swap_remove(switch)
   hold = ending else return @outcome()
@@ -319,6 +385,8 @@ fn Scanner.act(
   was_dark: Bool,
   now: MonotonicTime,
 ) -> Outcome {
+  proved require @hold is none
+
   cursor = @aimed_at(aimed) else {
     if @is_scanning() or switch is :back { return @outcome() }
     if @plan is not none { @begin_quiet_time(now) }
@@ -363,11 +431,25 @@ pub fn Scanner.highlight(self) -> Highlight {
 }
 
 pub fn Scanner.deadline(self) -> MonotonicTime? {
-  claim (result is not none) == (@is_scanning() and @settings.timing is not none)
+  claim if @hold is none {
+    (result is not none) == (@is_scanning() and @settings.timing is not none)
+  }
+
+  // During a hold, the only deadline is when select reaches the back hold.
+  claim if @hold is some(hold) {
+    if hold.switch is :select and hold.stage is :aiming and @settings.back_hold is some(long) {
+      result == hold.down + long
+    } else {
+      result is none
+    }
+  }
 
   // Every item gets its full time, and a first item gets the pause too. So does a group that was
   // just left. None of that is quiet time.
-  claim if result is some(due) and @cursor is some(here) and @settings.timing is some(pace) {
+  claim if @hold is none
+      and result is some(due)
+      and @cursor is some(here)
+      and @settings.timing is some(pace) {
     if here.at == 0 or (here.at == here.first and here.passes_done == 0) {
       due == max(@since, @quiet_end) + pace.dwell + pace.first_pause
     } else {
@@ -375,8 +457,10 @@ pub fn Scanner.deadline(self) -> MonotonicTime? {
     }
   }
 
-  // Some of that time is clear of the last item's grace period.
-  claim if result is some(due) and due < MonotonicTime.distant_future() { @grace_end() < due }
+  // Some of that time is clear of the last item's grace period, and of any quiet time.
+  claim if @hold is none and result is some(due) and due < MonotonicTime.distant_future() {
+    @grace_end() < due and @quiet_end < due
+  }
 
   if @hold is some(hold) {
     if hold.switch is not :select or hold.stage is not :aiming { return none }
@@ -416,6 +500,11 @@ fn Scanner.is_late_for_dark_turn(self, time: MonotonicTime) -> Bool {
 // Whether a press or a hold that begins at this time counts.
 fn Scanner.is_listening(self, time: MonotonicTime) -> Bool { @hold is none and time >= @quiet_end }
 
+// Whether every switch is up.
+spec fn Scanner.is_released(self) -> Bool {
+  @hold is none and not (@held.has(:select) or @held.has(:next) or @held.has(:back))
+}
+
 fn Scanner.grace_end(self) -> MonotonicTime {
   if @left is not none and @settings.timing is some(timing) {
     @since + timing.grace
@@ -435,6 +524,8 @@ fn Scanner.move_to(edit self, take cursor: Cursor?, now: MonotonicTime, take lef
 }
 
 fn Scanner.begin_quiet_time(edit self, now: MonotonicTime) {
+  proved require @hold is none
+
   // Whatever is stamped before the end is ignored, since it may be from an earlier quiet time. So
   // a quiet time of zero mustn't set one, or it would drop presses that waited in a queue.
   if @settings.quiet_time > 0s { @quiet_end = now + @settings.quiet_time }

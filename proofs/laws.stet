@@ -1,24 +1,40 @@
 // Rules about several calls. Each function plays a person's part, and is only here for its claims.
 part of switchscan
 
+// Whether the person is free to press. With `by_holds`, they're seen to press by downs and ups.
+spec fn is_ready(scanner: Scanner, by_holds: Bool) -> Bool {
+  if by_holds { scanner.is_released() } else { scanner.hold is none }
+}
+
+// Whatever is down, letting go of every switch frees the person.
+fn let_go(edit scanner: Scanner, now: MonotonicTime) {
+  claim scanner.is_released()
+
+  _ = scanner.up(now, :select)
+  _ = scanner.up(now, :next)
+  _ = scanner.up(now, :back)
+}
+
 // Wherever the highlight is, someone who selects whenever their control is lit, and otherwise waits
 // or steps, activates it. If the scan ends first, they press to begin one more.
-fn choose(edit scanner: Scanner, id: Text) -> Text? {
+fn choose(edit scanner: Scanner, id: Text, by_holds: Bool) -> Text? {
+  proved require is_ready(scanner, by_holds)
   claim terminates
   claim if old scanner.enabled.has(id) { result == id }
 
   if not scanner.enabled.has(id) { return none }
-  if pass_until_lit(edit scanner, id) is some(activated) { return activated }
-  if select(edit scanner).activated is some(activated) { return activated }
-  follow(edit scanner, id).activated
+  if pass_until_lit(edit scanner, id, by_holds) is some(activated) { return activated }
+  if work(edit scanner, :select, by_holds).activated is some(activated) { return activated }
+  follow(edit scanner, id, by_holds).activated
 }
 
 // Passes until the control is lit or the scan ends, and returns anything that was activated.
-fn pass_until_lit(edit scanner: Scanner, id: Text) -> Text? {
+fn pass_until_lit(edit scanner: Scanner, id: Text, by_holds: Bool) -> Text? {
   proved require scanner.enabled.has(id)
+  proved require is_ready(scanner, by_holds)
   claim terminates
   claim result is none and (scanner.highlight().has(id) or not scanner.is_scanning())
-  claim scanner.enabled.has(id)
+  claim scanner.enabled.has(id) and is_ready(scanner, by_holds)
 
   // A wrong group never costs the scan: from inside one, or just out of it, every control comes up.
   claim if old scanner.cursor is some(from)
@@ -30,6 +46,7 @@ fn pass_until_lit(edit scanner: Scanner, id: Text) -> Text? {
   spec passes = scanner.settings.passes
   spec was_coming = is_coming(scanner.cursor, id)
   while scanner.is_scanning() and not scanner.highlight().has(id) {
+    invariant is_ready(scanner, by_holds)
     invariant if was_coming { is_coming(scanner.cursor, id) }
     decreases (
       depth(scanner.cursor),
@@ -37,7 +54,7 @@ fn pass_until_lit(edit scanner: Scanner, id: Text) -> Text? {
     )
 
     here = copy scanner.cursor else return none
-    if pass(edit scanner).activated is some(activated) { return activated }
+    if pass(edit scanner, by_holds).activated is some(activated) { return activated }
   }
 
   none
@@ -65,12 +82,13 @@ spec fn depth(position: Cursor?) -> Int {
 type Choice { activated: Text?, turns: Int }
 
 // Follows a control from the first turn in a group that holds it, and counts the turns.
-fn follow(edit scanner: Scanner, id: Text) -> Choice {
+fn follow(edit scanner: Scanner, id: Text, by_holds: Bool) -> Choice {
   proved require scanner.enabled.has(id)
   proved require scanner.cursor is some(here)
     and here.at == 0
     and here.first == 0
     and Item.group(here.group).copies(id) > 0
+  proved require is_ready(scanner, by_holds)
   claim terminates
   claim result.activated == id
   claim identical(scanner.plan, old scanner.plan)
@@ -80,7 +98,7 @@ fn follow(edit scanner: Scanner, id: Text) -> Choice {
   spec steps = steps_left(scanner.cursor, id)
   var turns = 0
   loop {
-    invariant scanner.enabled.has(id)
+    invariant scanner.enabled.has(id) and is_ready(scanner, by_holds)
     invariant scanner.cursor is some(here)
       and here.first == 0
       and usage.place_of(here.group.items, id) is some(place)
@@ -91,12 +109,16 @@ fn follow(edit scanner: Scanner, id: Text) -> Choice {
     spec before = scanner.cursor
     turns += 1
     if scanner.highlight().has(id) {
-      if select(edit scanner).activated is some(activated) { return Choice { activated, turns } }
+      if work(edit scanner, :select, by_holds).activated is some(activated) {
+        return Choice { activated, turns }
+      }
 
       // A press that activates nothing goes into the group.
       prove before is some(was) and identical(scanner.cursor, was.enter())
     } else {
-      if pass(edit scanner).activated is some(activated) { return Choice { activated, turns } }
+      if pass(edit scanner, by_holds).activated is some(activated) {
+        return Choice { activated, turns }
+      }
 
       // The control is further on in this group, so the highlight doesn't wrap around.
       prove before is some(was)
@@ -112,12 +134,20 @@ spec fn steps_left(position: Cursor?, id: Str) -> Int {
   usage.steps_to(Item.group(here.group), id) - here.at
 }
 
-// Selects what's lit, as soon as any grace period is over.
-fn select(edit scanner: Scanner) -> Outcome { scanner.press(scanner.grace_end()) }
+// Presses as soon as any grace period and quiet time are over. A hold lasts just the least hold,
+// and needs the clock's range to have room for that.
+fn work(edit scanner: Scanner, switch: Switch, by_holds: Bool) -> Outcome {
+  now = max(scanner.grace_end(), scanner.quiet_end)
+  lifted = now + scanner.settings.least_hold
+  if not by_holds or lifted == MonotonicTime.distant_future() { return scanner.press(now, switch) }
+  _ = scanner.down(now, switch)
+  scanner.up(lifted, switch)
+}
 
 // Someone who only waits, or only steps, is back outside the group within their passes over it.
 // Returns how many turns of the highlight that took, or none if something was activated.
-fn pass_until_out(edit scanner: Scanner) -> Int? {
+fn pass_until_out(edit scanner: Scanner, by_holds: Bool) -> Int? {
+  proved require is_ready(scanner, by_holds)
   claim terminates
   claim if old scanner.cursor is some(from) {
     identical(scanner.cursor, from.leave())
@@ -129,6 +159,7 @@ fn pass_until_out(edit scanner: Scanner) -> Int? {
   passes = scanner.settings.passes
   var turns = 0
   loop {
+    invariant is_ready(scanner, by_holds)
     invariant scanner.cursor is some(here)
       and identical(here.outer, from.outer)
       and identical(here.group, from.group)
@@ -140,7 +171,7 @@ fn pass_until_out(edit scanner: Scanner) -> Int? {
 
     // Each move uses up one turn, and the last one backs out.
     proof next_takes_a_turn(here, passes)
-    if pass(edit scanner).activated is not none { return none }
+    if pass(edit scanner, by_holds).activated is not none { return none }
     turns += 1
     if is_last { return turns }
   }
@@ -172,11 +203,11 @@ spec fn turns_left(here: Cursor, passes: Int) -> Int {
 }
 
 // Lets the highlight move on, by the timer if there is one.
-fn pass(edit scanner: Scanner) -> Outcome {
+fn pass(edit scanner: Scanner, by_holds: Bool) -> Outcome {
   if scanner.deadline() is some(deadline) {
     scanner.tick(deadline)
   } else {
-    scanner.press(scanner.since, :next)
+    work(edit scanner, :next, by_holds)
   }
 }
 
@@ -194,6 +225,7 @@ fn press_after_move(
 ) -> Bool {
   claim result
 
+  if scanner.hold is not none { return true }
   (timing, deadline) =
     (scanner.settings.timing else return true, scanner.deadline() else return true)
   if not (deadline <= moved and moved + timing.grace < MonotonicTime.distant_future()) {
@@ -210,6 +242,8 @@ fn press_after_move(
   seen = if pressed - moved < timing.grace { copy before } else { copy after }
   activated = scanner.press(pressed, switch).activated
   is_ignored = activated is none and scanner.cursor == after.cursor
+
+  if pressed < before.quiet_end { return is_ignored }
 
   // A press that's for nothing may still begin a scan, if none is under way.
   if pressed < before.grace_end() {

@@ -36,7 +36,7 @@ fn repeat_every_use(edit scanner: Scanner, offered: [Control], now: MonotonicTim
     invariant steps == usage.weighted_steps(outermost(whole), offered[..done])
 
     _ = scanner.start(now)
-    steps += i128(control.uses) * follow(edit scanner, control.id).turns
+    steps += i128(control.uses) * follow(edit scanner, control.id, by_holds: false).turns
   }
 
   proof usage.steps_add_up(outermost(whole), offered)
