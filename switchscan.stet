@@ -6,7 +6,7 @@
 
 pub module
 
-part proofs/laws, proofs/steps
+part proofs/holds, proofs/laws, proofs/steps
 
 import ./scan/controls
 import ./scan/cursor { Cursor, Passes }
@@ -89,6 +89,10 @@ pub type Scanner {
   claim every pub method except [press, up] { @quiet_end == old @quiet_end }
   claim every pub method { @quiet_end >= old @quiet_end }
   claim if @hold is some(hold) { @held.has(hold.switch) and hold.down >= @quiet_end }
+  // A hold that's ignored stays so until its switch comes up.
+  claim every pub method {
+    if @hold is some(hold) and (old @held).has(hold.switch) { (old @hold)?.switch == hold.switch }
+  }
   // Nothing is ignored for a caller who sets no quiet time and reports no down.
   claim if @settings.quiet_time == 0s { @quiet_end == MonotonicTime.distant_past() }
   claim every pub method except [down] {
