@@ -241,6 +241,37 @@ test "a hold doesn't select what was dark at the down, even if it's enabled agai
   expect scanner.up(ms(down + 300)) == unchanged
 }
 
+test "a hold enters a group that was lit at the down and is enabled at the up, and no other" {
+  (at_down, at_up, expected) = each(
+    (".../def", "abc/def", lit("abc", 1500)),
+    ("abc/def", ".../def", lit("", 1500)),
+    ("abc/def", "a../...", lit("a", 2600)),
+  )
+
+  var scanner = started()
+  _ = scanner.update(grid(at_down))
+  _ = scanner.down(ms(500))
+  _ = scanner.update([])
+  _ = scanner.update(grid(at_up))
+  expect scanner.up(ms(800)) == expected
+}
+
+test "a late step begins the quiet time, though the highlight has already moved" {
+  var scanner = started()
+  _ = scanner.tick(ms(1500))
+  expect scanner.press(ms(1600), :next) == lit("def", 2900)
+  expect scanner.press(ms(1899)) == lit("def", 2900)
+}
+
+test "the longest hold settings work too" {
+  forever = Duration.from_ms(Int.max_value())
+  var scanner = started(Settings { least_hold: 24h, quiet_time: forever, back_hold: forever })
+  end = MonotonicTime.distant_future()
+  expect scanner.down(ms(0)).deadline == end
+  expect scanner.up(ms(0) + 24h) == Outcome { ..lit("a", none), deadline: end }
+  expect scanner.press(end) == chose("a")
+}
+
 test "7: a hold that begins during another is ignored, and single presses keep the quiet time" {
   var scanner = started(Settings { ..careful, timing: none })
   expect scanner.down(ms(100), :next) == lit("abc", none)
