@@ -1,9 +1,9 @@
 # Notes
 
 ## Open questions about the spec
-- **Is a press in the quiet time if it's stamped before that began, but passed afterward?** We assume
-  so, unless the quiet time is zero. It may have been made in an earlier quiet time, which must never
-  start a scan, and a scanner remembers only the latest.
+- **Is a press in the quiet time if it's stamped before that began, but passed afterward?** We
+  assume so, unless the quiet time is zero. It may have been made in an earlier quiet time, which
+  must never start a scan, and a scanner remembers only the latest.
 - **What if the tick has backed out, and the up then turns out to be stamped before the back hold?**
   We assume that backing out stands, since one hold does one thing at most. So if a program is
   stalled, and ticks before it passes a waiting up, even a brush can leave a group.
@@ -31,7 +31,8 @@
 - Items that are used equally often stay in order of position. The order of the caller's list
   matters only for controls that have the same top left corner.
 - After backing out, the group that was left is lit again, and the passes around it begin afresh.
-- The first pause goes to a group's first item on every pass, and once to a group that was just left.
+- The first pause goes to a group's first item on every pass, and once to a group that was just
+  left.
 - A late tick moves the highlight one step, and the next item gets its full time. Until that tick, a
   press is for the item that's still lit.
 - Only a move by the timer starts a grace period. A move by a second switch doesn't.
@@ -44,7 +45,8 @@
   count as if each had been handled at once. But a turn never begins before the last move.
 - A press that's passed after a later `update` or `stop` counts as if it followed it.
 - A scanner doesn't recover from a time that's far in the future. The highlight stands still and
-  presses in a scan are ignored until the clock catches up, even after `stop` and `start`.
+  presses in a scan are ignored until the clock catches up, even after `stop` and `start`. If that
+  time began a quiet time, presses between scans are ignored too.
 - A control that's disabled or removed during a scan keeps its turn, but isn't lit and can't be
   activated. A new control waits for the next scan.
 - Selecting an item whose controls have all been disabled or removed does nothing.
@@ -54,20 +56,20 @@
 
 ### Holds and quiet time
 - A hold runs from a switch's down to its up. It's aimed at the item that a press at the down would
-  be for, grace period included. The timer moves nothing during it, and its only deadline is the back
-  hold's.
+  be for, grace period included. The timer moves nothing during it, and its only deadline is the
+  back hold's.
 - A hold that lasts the least hold or longer is a press. It takes effect at the up, and its turn
   dates from then. An up that's stamped before its down counts as stamped at the down.
 - A hold selects only an item that the person had seen lit at the down, and that's still enabled. A
   group counts as lit, or as enabled, if any of its controls is.
-- A shorter hold is a brush, and does nothing. After a brush, or a press that has no effect, the turn
-  has its old deadline, even if that's past, and any grace period goes on.
-- Holding `select` for the back hold or longer is one press of `back`, and never selects. The tick at
-  that deadline backs out, or else the up does. The group that was left stays lit with no deadline,
-  and its turn dates from the up. Between scans such a hold does nothing.
-- A press that takes effect begins the quiet time, counted from the up. It includes its start but not
-  its end, and outlasts `stop` and `start`. A turn that begins in it has its deadline counted from
-  its end. A press that finds nothing to scan has no effect.
+- A shorter hold is a brush, and does nothing. After a brush, or a press that has no effect, the
+  turn has its old deadline, even if that's past, and any grace period goes on.
+- Holding `select` for the back hold or longer is one press of `back`, and never selects. The tick
+  at that deadline backs out, or else the up does. The group that was left stays lit with no
+  deadline, and its turn dates from the up. Between scans such a hold does nothing.
+- A press that takes effect begins the quiet time, counted from the up. It includes its start but
+  not its end, and outlasts `stop` and `start`. A turn that begins in it has its deadline counted
+  from its end. A press that finds nothing to scan has no effect.
 - A hold that begins in quiet time, or during another hold, is ignored whole. After `start` or
   `stop` any hold is ignored, even one that has backed out, so its up begins no quiet time.
 - An ignored hold doesn't stop the highlight, lengthen the quiet time, or block another switch or a

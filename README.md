@@ -42,7 +42,8 @@ Build it with `stet build demo/main.stet -o tmp/demo`, and run `tmp/demo`.
 | `Scanner(controls, settings)` | Makes a scanner, at rest. It fails on a repeated id or a bad setting. |
 | `press(now)` | Starts a scan, enters the lit group, or activates the lit control and ends the scan. |
 | `press(now, :next)`, `press(now, :back)` | A second switch, which steps the highlight or leaves the group. |
-| `tick(now)` | Moves the highlight on, if its deadline has come. |
+| `down(now)`, `up(now)` | In place of `press`, report a switch going down and coming up. They take `:next` or `:back` too. |
+| `tick(now)` | If the deadline has come, moves the highlight on, or backs out of a long hold. |
 | `update(controls)` | Replaces the controls or their counts. For a new screen, call `start` next. |
 | `start(now)`, `stop()` | Begins a new scan without a press, or ends the current one. |
 | `highlight()`, `deadline()`, `is_scanning()` | Say how things stand. `highlight().has(id)` tests one control. |
@@ -56,48 +57,94 @@ Build it with `stet build demo/main.stet -o tmp/demo`, and run `tmp/demo`.
 | `timing.dwell` | 1s | How long each item is lit. |
 | `timing.first_pause` | 500ms | How much longer a first item is lit. |
 | `timing.grace` | 150ms | How long a press still counts for the item just left. It has to be less than `dwell`. |
+| `least_hold` | 0s | A switch that comes up sooner was only brushed, and does nothing. |
+| `quiet_time` | 0s | For this long after a press takes effect, any hold or press that begins is ignored. |
+| `back_hold` | none | Holding select this long is a press of `:back`. It has to be longer than `least_hold`. |
 
-For two switches and no timer, use `Settings { timing: none, passes: 1 }`, with `:next` and `:select`.
+For two switches and no timer, use `Settings { timing: none, passes: 1 }`, with `:next` and
+`:select`.
 
+## Tremor, bounce and long holds
+If you can see a switch come up, pass every `down` and `up` just as it comes, bounce and key repeat
+included, and let the person choose the three hold settings. They work with or without a timer.
+
+```stet
+settings = Settings { least_hold: 200ms, quiet_time: 300ms, back_hold: 2s }
+var scanner = Scanner(controls, settings)
+_ = scanner.start(began)            // Lights the top row.
+_ = scanner.down(began + 400ms)
+_ = scanner.up(began + 450ms)       // This was a brush, and does nothing.
+_ = scanner.down(began + 1.4s)      // Aims at the top row. The highlight waits.
+_ = scanner.up(began + 1.7s)        // Enters it. It's quiet for the next 300ms.
+_ = scanner.down(began + 2.5s)      // The deadline is now the back hold's.
+_ = scanner.tick(began + 4.5s)      // Backs out, so the person sees that they can let go.
+_ = scanner.up(began + 5s)          // The top row's turn begins.
+```
+
+- A hold is aimed at its down, and takes effect at its up, so it's `up` that returns an activation.
+- Reset your timer from every call's `deadline`. With a back hold there can be one even between
+  scans or with `timing: none`, and after a brush it may already be past, so tick at once.
+- Quiet time is never taken out of a turn. The dwell is counted from its end.
+- `start` and `stop` cancel a hold, but a switch is down until you report its `up`. If you might
+  miss that, as when your window loses focus, call `stop` and then `up` for each switch.
+- If you can't see a switch come up, call `press`, and set `quiet_time` to absorb bounce and tremor.
+  The least hold and the back hold don't apply to it, and it's ignored during a hold.
+
+## Time
 A scanner has no clock, and can't tell what you've drawn, so:
-- Every press that you pass counts. Filter out a switch's bounce and key repeat first. If presses
-  piled up while your program was stalled, pass only the first, or the others may choose unseen.
-- Pass any press that's waiting before you call `update` or `stop`.
+- Pass reports in the order that they were made, and pass any that are waiting before you call
+  `tick`, `update` or `stop`. A tick at the back hold backs out, even if an `up` is still waiting.
+- Presses that piled up while your program was stalled count as if each had been handled at once, so
+  the later ones may choose unseen.
 - Take every time from one clock. A scanner's time never goes back, so one that's too far ahead
   holds up scanning until the clock reaches it, or you make a new scanner.
 
 ## What's proved
 These hold for any controls, settings and times, in calls that return. The rules that take several
-calls are in proofs/laws.stet and proofs/steps.stet. The person in them selects once any grace
-period is over, and the controls don't change while they're choosing one, unless it says otherwise.
-They act as early as they can, and claims on `press` and `tick` say that acting later, or stepping in
-place of waiting, makes the same move.
+calls are in proofs/. The person in them begins with every switch up, and selects once any grace
+period and quiet time are over. The controls don't change while they're choosing one, unless it says
+otherwise. They act as early as they can, and claims on `press` and `tick` say that acting later, or
+stepping in place of waiting, makes the same move. The first two rules hold whether they use single
+presses or holds.
 - **Every enabled control is reachable,** wherever the highlight is. Someone who selects whenever
   their control is lit, and otherwise waits or steps, activates it in this scan or the next. From
-  inside a wrong group, or just out of one, they don't need the next, unless the control was added or
-  enabled after this one began.
+  inside a wrong group, or just out of one, they don't need the next, unless the control was added
+  or enabled after this one began.
 - **Every group can be left.** Someone who only waits, or only steps, is back on the group itself
   within their passes over it, with nothing activated. The back switch does that at once. From the
   outermost group, the scan ends.
 - **Reordering by usage never adds steps.** Someone who chooses each enabled control as often as
   it's been used, each time in a new scan, takes no more turns than they would with `:by_position`.
 - **A scanner keeps to the person's settings,** when it's made and after each `update`. A new scan
-  goes through the groups of their layout. With `:by_usage`, every control stays in its group and the
-  most used item is first in each, and with `:by_position` the layout isn't reordered.
+  goes through the groups of their layout. With `:by_usage`, every control stays in its group and
+  the most used item is first in each, and with `:by_position` the layout isn't reordered.
 - **A scan keeps its order** until it ends or you call `start`. `update` doesn't move the highlight.
 - **A press within the grace period selects the item just left,** and a later one selects the item
   that's lit. One that's stamped before the timer's last move selects the item just left if it was
   made in that item's time. Any other that's stamped before the last move activates nothing. A late
   `:next` or `:back` acts on the item just left too. If the controls change after the move, a late
-  press can lose its item, but never gains one that was dark when its turn ended.
-- **Each turn's deadline is the dwell after its start,** plus the first pause for a group's first item
-  or a group that was just left. That outlasts the grace period of the turn before. A turn starts at
-  the time that you passed, but never before the one that it follows.
+  press can lose its item, but never gains one that was dark when its turn ended. A press during a
+  hold or quiet time is ignored, but quiet time never reaches into a grace period.
+- **Each turn's deadline is the dwell after its start,** plus the first pause for a group's first
+  item or a group that was just left. That outlasts the grace period of the turn before. A turn
+  starts at the time that you passed, but never before the one that it follows. If it starts in
+  quiet time, the dwell is counted from the end of that. During a hold, the only deadline is the
+  back hold's.
+- **A hold that lasts the least hold makes the move that a single press at its down would have.** A
+  hold of select that lasts the back hold makes that of `:back`, whether or not the tick comes
+  first. If it moves the highlight or activates, its turn and the quiet time date from its up.
+- **One hold makes one move at most, from the item that it was aimed at,** whatever ticks, updates,
+  presses and other switches come during it. It activates only at its up, and only that item, if it
+  had been seen lit and is still enabled.
+- **A brush changes nothing,** as long as its up is passed before any later tick.
+- **Whatever begins in quiet time, or during a hold, is ignored whole.** So is a hold after `start`
+  or `stop`, a repeated down, and an up with no down. A single press that moves the highlight or
+  activates begins the quiet time, and nothing cuts that short.
 - **Only the select switch activates, and only a control that's enabled.** That ends the scan.
 - **Only a repeated id or a bad setting is refused,** and a refused `update` changes nothing.
 
-The rules for the grace period leave out a turn or a grace period that runs to the end of the clock's
-range.
+The rules for the grace period and for holds leave out a turn, a grace period or a hold that runs to
+the end of the clock's range.
 
 ## What's only tested
 - Which controls share a row or a patch, their order by position, and that neither depends on
@@ -109,9 +156,14 @@ range.
 - The order of the ids in a lit group.
 - That a press which is stamped before a move by a switch, or before `start`, leaves the highlight
   where it is.
+- That a hold doesn't enter a group that was dark at its down, if the controls change during it, and
+  that it still selects its item if they change in some other way.
+- Whether a press that leaves the highlight where it is, such as a late `:next`, begins the quiet
+  time.
 
 tests/model.tests compares every call's outcome with a plain model, and tests/person.tests tries the
-rules from a person's side. Both draw the screen, the settings, the timing, queued presses, and
-controls that are added, removed or disabled during a scan.
+rules from a person's side. Both draw the screen, the settings, the timing, queued presses, holds,
+and controls that are added, removed or disabled during a scan. tests/holds.tests has examples of
+holds and quiet time.
 
 Indexes and arithmetic that aren't proved safe are checked at run time.
