@@ -1,12 +1,11 @@
 # Notes
 
 ## Open questions about the spec
-- **Is a press in the quiet time if it's stamped before that began, but passed afterward?** We
-  assume so, unless the quiet time is zero. It may have been made in an earlier quiet time, which
-  must never start a scan, and a scanner remembers only the latest.
-- **What if the tick has backed out, and the up then turns out to be stamped before the back hold?**
-  We assume that backing out stands, since one hold does one thing at most. So if a program is
-  stalled, and ticks before it passes a waiting up, even a brush can leave a group.
+- **What if a faster turn would be over before the grace period that's running is?** Say the timer
+  moves with a grace of 400ms, and the dwell is changed to 300ms at once. Counted from the change,
+  the lit item couldn't be chosen while it was lit, and the next move would cut the grace period
+  short. We assume that rules 1 and 5 come first, so that one turn is counted from the end of the
+  grace period. Any turn that outlasts the grace period is counted from the change.
 
 ## Rules that must always hold
 1. I can reach every enabled control.
@@ -19,6 +18,8 @@
 8. A brush, or anything I begin in the quiet time, never activates a control, enters or leaves a
    group, or starts a scan.
 9. Rules 1 and 2 hold whatever my least hold, quiet time and back hold are.
+10. Changing the speed never moves the highlight, or activates anything.
+11. A change of speed that's refused leaves everything as it was.
 
 ## Other rules
 - A control starts a new row if its top is below the middle of any control in the current row.
@@ -63,13 +64,17 @@
 - A hold selects only an item that the person had seen lit at the down, and that's still enabled. A
   group counts as lit, or as enabled, if any of its controls is.
 - A shorter hold is a brush, and does nothing. After a brush, or a press that has no effect, the
-  turn has its old deadline, even if that's past, and any grace period goes on.
+  turn has the deadline that it would have had with no hold, even if that's past, and any grace
+  period goes on.
 - Holding `select` for the back hold or longer is one press of `back`, and never selects. The tick
   at that deadline backs out, or else the up does. The group that was left stays lit with no
   deadline, and its turn dates from the up. Between scans such a hold does nothing.
 - A press that takes effect begins the quiet time, counted from the up. It includes its start but
   not its end, and outlasts `stop` and `start`. A turn that begins in it has its deadline counted
   from its end. A press that finds nothing to scan has no effect.
+- A press that's stamped before the latest quiet time began, but passed afterward, is in that quiet
+  time too, unless the quiet time is zero.
+- Once a tick has backed out, that stands, even if the up is then stamped before the back hold.
 - A hold that begins in quiet time, or during another hold, is ignored whole. After `start` or
   `stop` any hold is ignored, even one that has backed out, so its up begins no quiet time.
 - An ignored hold doesn't stop the highlight, lengthen the quiet time, or block another switch or a
@@ -80,3 +85,18 @@
   effect. The least hold and the back hold don't apply to it.
 - A negative least hold or quiet time is refused, and so is a back hold that's no longer than the
   least hold.
+
+### Changing the speed
+- In a scan, a new timing gives the lit item a full turn, counted from the change, with the new
+  first pause if its turn has one. With no timer, it waits for a switch. The group and the pass go
+  on, and every later turn, move and scan uses the new timing.
+- A change that's stamped before the turn began, or before an earlier change in that turn, counts
+  from the later of those. One in quiet time counts from the end of that.
+- Between scans, a change starts nothing. Giving the timing that's in force changes nothing.
+- A timing that a new scanner would refuse is refused, for the same reason.
+- A grace period has the length that was in force at its move. A change doesn't shorten, lengthen or
+  reopen it, even a change to no timer.
+- A hold keeps its aim and its back hold through a change. If it turns out to have no effect, the
+  lit item's turn is counted from the change.
+- A change isn't a move. A press that's stamped before it, but passed afterward, is for the same
+  item as it would have been, and the turn that it begins dates from its stamp, at the new speed.
