@@ -103,8 +103,9 @@ pub type Scanner {
 // A past position of the highlight.
 type Turn {
   cursor: Cursor,
-  // The time from which presses were for it.
+  // The time from which presses were for it, and the end of its grace period.
   from: MonotonicTime,
+  until: MonotonicTime,
   // Whether it had any control to light when its turn ended.
   was_lit: Bool,
 }
@@ -245,8 +246,9 @@ pub fn Scanner.tick(edit self, now: MonotonicTime) -> Outcome {
     aim = @aimed_at(hold.down)
     @hold = Hold { ..hold, stage: if aim is none { :spent } else { :backed_out } }
     if aim is some(cursor) { @move_to(cursor.leave(), now) }
-  } else if @cursor is some(cursor) {
-    left = Turn { cursor, from: @grace_end(), was_lit: @offers(cursor.item()) }
+  } else if @cursor is some(cursor) and @settings.timing is some(timing) {
+    until = now + timing.grace
+    left = Turn { cursor, from: @grace_end(), until, was_lit: @offers(cursor.item()) }
     @move_to(cursor.next(@settings.passes), now, left)
   }
 
@@ -509,13 +511,7 @@ spec fn Scanner.is_released(self) -> Bool {
   @hold is none and not (@held.has(:select) or @held.has(:next) or @held.has(:back))
 }
 
-fn Scanner.grace_end(self) -> MonotonicTime {
-  if @left is not none and @settings.timing is some(timing) {
-    @since + timing.grace
-  } else {
-    @since
-  }
-}
+fn Scanner.grace_end(self) -> MonotonicTime { @left?.until else @since }
 
 fn Scanner.move_to(edit self, take cursor: Cursor?, now: MonotonicTime, take left: Turn? = none) {
   proved require if cursor is some(here) and left is some(turn) {
