@@ -58,6 +58,8 @@ pub type Scanner {
   // Where the highlight is, and when it got there. Between scans there's no cursor.
   cursor: Cursor? = none,
   since: MonotonicTime = MonotonicTime.distant_past(),
+  // When the timing last changed, if that was after the highlight got there.
+  retimed: MonotonicTime? = none,
   // The item that the timer just moved on from. It may be in a group, or a scan, that has ended.
   left: Turn? = none,
   // When the latest quiet time ends.
@@ -192,6 +194,19 @@ fn plan_for(all: [Control], chosen: Settings) -> Item? {
     :by_usage => usage.reorder(whole)
     :by_position => whole
   }
+}
+
+// Changes the speed, or with none turns the timer off. The item that's lit stays lit, and gets a
+// full turn at the new speed, counted from `now`. A grace period or a hold that's under way goes on
+// as it was. The timing that's already in force changes nothing.
+pub fn Scanner.set_timing(edit self, now: MonotonicTime, timing: Timing?) -> Outcome
+    fails BadSetting {
+  if timing == @settings.timing { return @outcome() }
+
+  chosen = Settings { ..@settings, timing }
+  if chosen.problem() is some(problem) { fail problem }
+  (@settings, @retimed) = (chosen, max(now, @timed_from()))
+  @outcome()
 }
 
 // Begins a new scan, in place of any that's under way. Any hold is ignored from then on.
@@ -476,7 +491,7 @@ pub fn Scanner.deadline(self) -> MonotonicTime? {
   cursor = try @cursor
   timing = try @settings.timing
   pause = if cursor.is_at_first_item() { timing.first_pause } else { 0s }
-  max(@since, @quiet_end) + timing.dwell + pause
+  max(@timed_from(), @quiet_end) + timing.dwell + pause
 }
 
 // How many turns of the highlight a choice takes on average, for comparing layouts. It's none until
@@ -511,6 +526,9 @@ spec fn Scanner.is_released(self) -> Bool {
   @hold is none and not (@held.has(:select) or @held.has(:next) or @held.has(:back))
 }
 
+// When the lit item's turn began, or began again at a new speed.
+fn Scanner.timed_from(self) -> MonotonicTime { @retimed else @since }
+
 fn Scanner.grace_end(self) -> MonotonicTime { @left?.until else @since }
 
 fn Scanner.move_to(edit self, take cursor: Cursor?, now: MonotonicTime, take left: Turn? = none) {
@@ -520,7 +538,7 @@ fn Scanner.move_to(edit self, take cursor: Cursor?, now: MonotonicTime, take lef
 
   // A press may have waited in a queue while the timer moved. Its turn mustn't date from before
   // that, or the presses behind it would choose an item that nobody had seen.
-  (@cursor, @since, @left) = (cursor, max(now, @since), left)
+  (@cursor, @since, @retimed, @left) = (cursor, max(now, @since), none, left)
 }
 
 fn Scanner.begin_quiet_time(edit self, now: MonotonicTime) {

@@ -1,6 +1,7 @@
 // Examples of holds and quiet time. The numbered tests are the cases that the owner gave.
-import switchscan { Highlight, Outcome, Scanner, Settings }
+import switchscan { Outcome, Scanner, Settings }
 import ../scan/helpers { grid, ms }
+import ./outcomes { chose, lit }
 
 const careful = Settings {
   order: :by_position,
@@ -14,22 +15,6 @@ fn started(chosen: Settings = careful) -> Scanner {
   var scanner = Scanner(grid("abc/def"), chosen)
   _ = scanner.start(ms(0))
   scanner
-}
-
-// These letters are lit, and nothing is activated.
-fn lit(letters: Str, deadline: Int?) -> Outcome {
-  ids = letters.char_list().map(letter => "{letter}")
-  highlight: Highlight = match ids.size {
-    0 => :nothing
-    1 => :control(ids[0])
-    else => :group(ids)
-  }
-
-  Outcome { highlight, activated: none, deadline: deadline.map(due => ms(due)) }
-}
-
-fn chose(id: Str) -> Outcome {
-  Outcome { highlight: :nothing, activated: id, deadline: none }
 }
 
 test "a tremor of three presses only starts a scan" {

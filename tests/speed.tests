@@ -1,0 +1,146 @@
+// Examples of changing the speed. The numbered tests are the cases that the owner gave.
+import switchscan { Scanner, Settings, Switch, Timing }
+import ../scan/helpers { grid, ms }
+import ./outcomes { chose, lit }
+
+const usual = Timing { dwell: 1s, first_pause: 500ms, grace: 150ms }
+const slow = Timing { dwell: 2s, first_pause: 800ms, grace: 400ms }
+const fast = Timing { dwell: 400ms, first_pause: 100ms, grace: 50ms }
+const plain = Settings { order: :by_position, timing: usual }
+
+// The top row is lit, with deadline 1500 at the usual speed.
+fn started(chosen: Settings = plain) -> Scanner {
+  var scanner = Scanner(grid("abc/def"), chosen)
+  _ = scanner.start(ms(0))
+  scanner
+}
+
+test "1: slower" {
+  (pressed, expected) = each((3899, lit("a", 6699)), (3900, lit("d", 6700)))
+  var scanner = started()
+  expect scanner.set_timing(ms(700), slow) == lit("abc", 3500)
+  expect scanner.tick(ms(1500)) == lit("abc", 3500)
+  expect scanner.tick(ms(3500)) == lit("def", 5500)
+  expect scanner.press(ms(pressed)) == expected
+}
+
+test "2: faster, inside a row" {
+  var scanner = started()
+  expect scanner.press(ms(300)) == lit("a", 1800)
+  expect scanner.tick(ms(1800)) == lit("b", 2800)
+  expect scanner.set_timing(ms(2500), fast) == lit("b", 2900)
+  expect scanner.tick(ms(2900)) == lit("c", 3300)
+  expect scanner.press(ms(3000)) == chose("c")
+  expect scanner.start(ms(3000)) == lit("abc", 3500)
+}
+
+test "3: the passes go on" {
+  var scanner = started()
+  _ = scanner.press(ms(300))
+  for due in [1800, 2800, 3800, 5300] { _ = scanner.tick(ms(due)) }
+  expect scanner.tick(ms(6300)) == lit("c", 7300)
+  expect scanner.set_timing(ms(7000), fast) == lit("c", 7400)
+  expect scanner.tick(ms(7400)) == lit("abc", 7900)
+}
+
+test "4: the timer goes off, and on again" {
+  (changed, deadline) = each((60_000, 61_000), (4000, 6000))
+  var scanner = started()
+  expect scanner.set_timing(ms(700), none) == lit("abc", none)
+  expect scanner.tick(ms(1500)) == lit("abc", none)
+  expect scanner.press(ms(5000), :next) == lit("def", none)
+  expect scanner.set_timing(ms(changed), usual) == lit("def", deadline)
+}
+
+test "5: a key for slower" {
+  var scanner = started(Settings { ..plain, quiet_time: 300ms })
+  expect scanner.press(ms(300)) == lit("a", 2100)
+  expect scanner.press(ms(1000)) == chose("a")
+  expect scanner.set_timing(ms(1000), slow) == lit("", none)
+  expect scanner.press(ms(1100)) == lit("", none)
+  expect scanner.press(ms(1300)) == lit("abc", 4400)
+}
+
+test "6: a timing that's refused, or already in force, changes nothing" {
+  var scanner = started()
+  expect scanner.set_timing(ms(700), Timing { dwell: 0s }) fails :dwell
+  expect scanner.set_timing(ms(700), Timing { dwell: 100ms, grace: 100ms }) fails :grace
+  expect scanner.set_timing(ms(700), Timing { first_pause: -1ms }) fails :first_pause
+  expect scanner.set_timing(ms(900), usual) == lit("abc", 1500)
+  expect scanner.tick(ms(1500)) == lit("def", 2500)
+}
+
+test "a change after a missed deadline still gives a full turn" {
+  var scanner = started()
+  expect scanner.set_timing(ms(9000), fast) == lit("abc", 9500)
+  expect scanner.tick(ms(9000)) == lit("abc", 9500)
+}
+
+test "a group that was just left gets the new first pause" {
+  var scanner = started()
+  for switch in [Switch.next, Switch.select, Switch.back] { _ = scanner.press(ms(100), switch) }
+  expect scanner.set_timing(ms(700), slow) == lit("def", 3500)
+}
+
+test "a change that's stamped before an earlier one counts from that" {
+  var scanner = started()
+  _ = scanner.set_timing(ms(700), slow)
+  expect scanner.set_timing(ms(600), fast) == lit("abc", 1200)
+}
+
+test "quiet time isn't taken out of a turn at the new speed" {
+  var scanner = started(Settings { ..plain, quiet_time: 300ms })
+  _ = scanner.press(ms(300))
+  expect scanner.set_timing(ms(400), fast) == lit("a", 1100)
+  expect scanner.press(ms(599)) == lit("a", 1100)
+}
+
+test "a change doesn't shorten, lengthen or reopen a grace period" {
+  (pressed, expected) = each((1649, "a"), (1650, "d"))
+  var scanner = started()
+  _ = scanner.tick(ms(1500))
+  _ = scanner.set_timing(ms(each(1500, 1600, 1650, 1700)), each(some(slow), some(fast), none))
+  expect scanner.press(ms(pressed)).highlight == :control(expected)
+}
+
+test "a grace period that outlasts the scan outlasts a change too" {
+  var scanner = started(Settings { ..plain, passes: 1 })
+  for due in [1500, 2500] { _ = scanner.tick(ms(due)) }
+  expect scanner.set_timing(ms(2550), fast) == lit("", none)
+  expect scanner.press(ms(2649)) == lit("d", 3149)
+}
+
+test "a press that's passed after a later change still counts, from its own stamp" {
+  var scanner = started()
+  _ = scanner.set_timing(ms(700), slow)
+  expect scanner.press(ms(600)) == lit("a", 3400)
+}
+
+const careful = Settings { ..plain, least_hold: 200ms, back_hold: 2s }
+
+test "a hold keeps its aim and its back hold through a change" {
+  (down, expected) = each((1649, "a"), (1650, "d"))
+  var scanner = started(careful)
+  _ = scanner.tick(ms(1500))
+  _ = scanner.down(ms(down))
+  timing = each(some(slow), some(fast), none)
+  expect scanner.set_timing(ms(1700), timing) == lit("def", down + 2000)
+  expect scanner.tick(ms(2500)) == lit("def", down + 2000)
+  expect scanner.up(ms(2600)).highlight == :control(expected)
+}
+
+test "after a brush, the turn is counted from a change that came during it" {
+  var scanner = started(careful)
+  _ = scanner.down(ms(600))
+  _ = scanner.set_timing(ms(700), slow)
+  expect scanner.up(ms(750)) == lit("abc", 3500)
+}
+
+test "a group that a long hold left waits for the up, and then gets the new speed" {
+  var scanner = started(careful)
+  _ = scanner.press(ms(300))
+  _ = scanner.down(ms(500))
+  _ = scanner.tick(ms(2500))
+  expect scanner.set_timing(ms(2600), fast) == lit("abc", none)
+  expect scanner.up(ms(4000)) == lit("abc", 4500)
+}
