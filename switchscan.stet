@@ -491,7 +491,11 @@ pub fn Scanner.deadline(self) -> MonotonicTime? {
   cursor = try @cursor
   timing = try @settings.timing
   pause = if cursor.is_at_first_item() { timing.first_pause } else { 0s }
-  max(@timed_from(), @quiet_end) + timing.dwell + pause
+  due = max(@timed_from(), @quiet_end) + timing.dwell + pause
+
+  // After a change to a faster speed, the last item's grace period could take up the whole turn.
+  // Then nobody could choose this item while it was lit, and the move would cut that period short.
+  if due > @grace_end() { due } else { @grace_end() + timing.dwell + pause }
 }
 
 // How many turns of the highlight a choice takes on average, for comparing layouts. It's none until

@@ -110,6 +110,32 @@ test "a grace period that outlasts the scan outlasts a change too" {
   expect scanner.press(ms(2649)) == lit("d", 3149)
 }
 
+// The timer has just moved to the bottom row, at 2800, and the grace period runs until 3200.
+fn in_slow_grace() -> Scanner {
+  var scanner = started(Settings { ..plain, timing: slow })
+  _ = scanner.tick(ms(2800))
+  scanner
+}
+
+test "a turn that the grace period would swallow is counted from the end of that" {
+  (pressed, expected) = each((3199, "a"), (3200, "d"))
+  dwell = each(100, 400)
+  var scanner = in_slow_grace()
+  waiting = lit("def", 3200 + dwell)
+  expect scanner.set_timing(ms(2800), Timing { ..fast, dwell: dwell * 1ms, grace: 0s }) == waiting
+  expect scanner.tick(ms(pressed)) == waiting
+  expect scanner.press(ms(pressed)).highlight == :control(expected)
+}
+
+test "a turn that outlasts the grace period is counted from the change" {
+  var scanner = in_slow_grace()
+  if each(false, true) {
+    _ = scanner.set_timing(ms(2800), Timing { ..fast, dwell: 100ms })
+  }
+
+  expect scanner.set_timing(ms(2801), fast) == lit("def", 3201)
+}
+
 test "a press that's passed after a later change still counts, from its own stamp" {
   var scanner = started()
   _ = scanner.set_timing(ms(700), slow)
