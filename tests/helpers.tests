@@ -19,7 +19,7 @@ pub fn Key.control(self, id: Str) -> Control {
 // Any valid timing, down to no grace, no first pause, or a grace that's nearly all of the dwell.
 pub data Pace { grace: Brief, spare: Brief, first_pause: Brief }
 
-fn Pace.timing(self) -> Timing {
+pub fn Pace.timing(self) -> Timing {
   Timing {
     dwell: (@grace + @spare + 1) * 1ms,
     first_pause: @first_pause * 1ms,
@@ -75,6 +75,7 @@ pub type Event =
   | wait                   // A tick at the deadline.
   | queued(Switch, Pause)  // A press that was made this long ago.
   | change(Change)
+  | retime(Pace?, Pause?)  // A new timing, and the age of its stamp.
 
 // Anything that can happen, with holds among it. A report that waited in a queue has an age.
 pub type Action = event(Event) | down(Switch, Pause?) | up(Switch, Pause?)
@@ -101,6 +102,8 @@ pub data Person {
   now: MonotonicTime,
   // By this time, the quiet time of their last press is over.
   ready: MonotonicTime = MonotonicTime.distant_past(),
+  // And by this time, so is any grace period that began under an earlier timing.
+  caught_up: MonotonicTime = MonotonicTime.distant_past(),
   // Whether the presses that they mean are reported as a down and an up.
   is_holding: Bool = false,
 }
@@ -125,6 +128,11 @@ pub fn Person.act(edit self, pause: Pause, event: Event) -> Outcome {
     :change(change) => {
       @apply(change)
       @scanner.update(@controls)
+    }
+    :retime(pace, age) => {
+      @caught_up = max(@caught_up, @now + @grace())
+      @settings.timing = pace.map(chosen => chosen.timing())
+      @scanner.set_timing(@stamp(age), @settings.timing)
     }
   }
 }
@@ -192,9 +200,12 @@ pub fn Person.settle_after(edit self, steps: [Step]) {
   }
 
   for switch in Switch.all { _ = @perform(0, :up(switch, none)) }
-  @now = max(@now + @grace(), @ready)
+  @wait_until_clear()
   @is_holding = true
 }
+
+// Waits for any grace period and quiet time to be over.
+fn Person.wait_until_clear(edit self) { @now = max(@now + @grace(), max(@ready, @caught_up)) }
 
 // Waits for the highlight to move, or steps it if there's no timer.
 pub fn Person.pass(edit self) {
@@ -202,7 +213,7 @@ pub fn Person.pass(edit self) {
     @now = max(@now, deadline)
     @scanner.tick(@now)
   } else {
-    @now = max(@now, @ready)
+    @now = max(@now, max(@ready, @caught_up))
     @work(:next)
   }
 
@@ -233,7 +244,7 @@ pub fn Person.follow(edit self, id: Str, is_late: Bool) -> Int {
       @pass()
       @now += @grace() - 1us
     } else {
-      @now = max(@now + @grace(), @ready)
+      @wait_until_clear()
     }
 
     if @work(:select).activated is some(activated) {

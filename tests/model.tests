@@ -1,6 +1,6 @@
 // Compares a Scanner with a slow model of README.md and NOTES.md. The model shares only the
 // grouping with the real code, and hides the counts from that, since they mustn't affect it.
-import switchscan { Control, Highlight, Outcome, Settings, Switch }
+import switchscan { Control, Highlight, Outcome, Settings, Switch, Timing }
 import ../scan/layout
 import ../scan/tree { Item }
 import ./helpers { Action, Event, Pause, Setup, Step }
@@ -65,6 +65,9 @@ type Model {
   // If the timer made the last move: where from, the time from which presses were for that, and
   // what was lit there.
   earlier: (Position, MonotonicTime, Highlight)? = none,
+  // The grace that was in force at the last move, and the stamp of each change of speed since then.
+  grace: Duration = 0s,
+  changes: List<MonotonicTime> = [],
   // The stamp of every press that took effect.
   presses: List<MonotonicTime> = [],
   // One for each switch that's down.
@@ -96,8 +99,10 @@ fn Model.deadline(self) -> MonotonicTime? {
 
   (level, timing) = (try @position.levels.last(), try @settings.timing)
   is_first = level.is_fresh or level.turns[0] == 0
-  from = @quiet_ends().filter(end => end > @moved).max() else @moved
-  from + if is_first { timing.dwell + timing.first_pause } else { timing.dwell }
+  length = if is_first { timing.dwell + timing.first_pause } else { timing.dwell }
+  from = (@quiet_ends() + @changes).filter(time => time > @moved).max() else @moved
+  is_swallowed = not @changes.is_empty() and @opens() - from >= length
+  (if is_swallowed { @opens() } else { from }) + length
 }
 
 fn Model.quiet_ends(self) -> List<MonotonicTime> {
@@ -112,11 +117,16 @@ fn Model.outcome(self, activated: Text? = none) -> Outcome {
 
 // The time from which presses are for the lit item.
 fn Model.opens(self) -> MonotonicTime {
-  if @earlier is none { @moved } else { @moved + (@settings.timing?.grace else 0s) }
+  if @earlier is none { @moved } else { @moved + @grace }
 }
 
 fn Model.go(edit self, position: Position, now: MonotonicTime) {
-  (@position, @moved, @earlier) = (position, max(@moved, now), none)
+  (@position, @moved, @earlier, @changes) = (position, max(@moved, now), none, [])
+}
+
+fn Model.set_timing(edit self, made: MonotonicTime, timing: Timing?) {
+  if timing != @settings.timing { @changes.push(made) }
+  @settings.timing = timing
 }
 
 fn Model.start(edit self, now: MonotonicTime) {
@@ -143,7 +153,7 @@ fn Model.tick(edit self, now: MonotonicTime) {
   } else {
     earlier = (@position, @opens(), @highlight())
     @position.step(@settings.passes)
-    (@moved, @earlier) = (now, earlier)
+    (@moved, @earlier, @grace, @changes) = (now, earlier, @settings.timing?.grace else 0s, [])
   }
 }
 
@@ -164,7 +174,7 @@ fn Model.up(edit self, made: MonotonicTime, switch: Switch) -> Text? {
   if hold.is_ignored { return none }
   if hold.went_back is some(took_effect) {
     if took_effect {
-      @moved = max(@moved, hold.down + length)
+      (@moved, @changes) = (max(@moved, hold.down + length), [])
       @presses.push(hold.down + length)
     }
 
@@ -222,6 +232,8 @@ fn Model.ignore_holds(edit self) {
 type Interruption = Int where 0 <= it < 24
 const starting = 5
 const stopping = 6
+const repeating_the_timing = 7
+const giving_a_bad_timing = 8
 
 test "a scanner agrees with the model" (setup: Setup, events: List<(Interruption, Pause, Event)>) {
   compare(
@@ -256,6 +268,10 @@ fn compare(setup: Setup, actions: [(Interruption, Pause, Action)]) {
       model.ignore_holds()
       model.go(Position {}, model.moved)
       expect person.scanner.stop() == model.outcome()
+    } else if interruption == repeating_the_timing {
+      expect person.scanner.set_timing(person.now, model.settings.timing) == model.outcome()
+    } else if interruption == giving_a_bad_timing {
+      expect person.scanner.set_timing(person.now, Timing { dwell: 5ms, grace: 5ms }) fails :grace
     }
 
     outcome = person.perform(pause, action)
@@ -265,6 +281,7 @@ fn compare(setup: Setup, actions: [(Interruption, Pause, Action)]) {
       :event(:input(:press(switch))) => activated = model.press(person.now, switch)
       :event(:queued(switch, age)) => activated = model.press(person.stamp(age), switch)
       :event(:change(_)) => model.enabled = person.enabled()
+      :event(:retime(_, age)) => model.set_timing(person.stamp(age), person.settings.timing)
       :down(switch, age) => model.down(person.stamp(age), switch)
       :up(switch, age) => activated = model.up(person.stamp(age), switch)
     }

@@ -123,8 +123,8 @@ test "only a press activates, and only what the person saw" (
   }
 }
 
-// What was on the screen for a while.
-type Sight { from: MonotonicTime, until: MonotonicTime, lit: Highlight }
+// What was on the screen for a while, and the grace that was in force when that ended.
+type Sight { from: MonotonicTime, until: MonotonicTime, lit: Highlight, grace: Duration }
 
 test "however late a press is handled, it activates only a control that was lit in that turn" (
   setup: Setup,
@@ -134,7 +134,7 @@ test "however late a press is handled, it activates only a control that was lit 
   for (pause, event) in events {
     lit = person.scanner.highlight()
     outcome = person.act(pause, event)
-    sights.push(Sight { from, until: person.now, lit })
+    sights.push(Sight { from, until: person.now, lit, grace: person.grace() })
 
     // A scanner has no clock, so a turn that a press begins dates from that press's stamp. But it
     // can't date from before the turn that it follows.
@@ -145,7 +145,7 @@ test "however late a press is handled, it activates only a control that was lit 
     expect event is :input(:press(:select)) | :queued(:select, _)
     expect person.can_use(id)
     expect sights.any(
-      sight => sight.lit == :control(id) and sight.from <= made <= sight.until + person.grace()
+      sight => sight.lit == :control(id) and sight.from <= made <= sight.until + sight.grace
     )
   }
 }
