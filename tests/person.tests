@@ -1,5 +1,6 @@
 // Tries the rules in NOTES.md from a person's side: all that these tests see is the highlight.
 import switchscan { Control, Highlight, Outcome, Rect, Settings, Switch }
+import ../scan/helpers as screens { grid }
 import ./helpers { Event, Grip, Input, Key, Pace, Pause, Person, Setup, Step }
 
 test "whatever came before, passing ends the scan, and then any control can be chosen" (
@@ -230,6 +231,43 @@ test "new counts and new controls make no difference to a scan" (
     _ = disturbed.scanner.update(disturbed.controls)
     expect steady.act(pause, event) == disturbed.act(pause, event)
   }
+}
+
+test "a change of speed keeps the person's place, and the rest of the scan" (
+  setup: Setup,
+  steps: List<Step>,
+  pace: Pace?,
+  age: Pause?,
+) {
+  var steady = setup.person()
+  steady.settle_after(steps)
+  var changed = copy steady
+  outcome = changed.act(0, :retime(pace, age))
+  expect outcome.activated is none and outcome.highlight == steady.scanner.highlight()
+  while steady.scanner.is_scanning() {
+    steady.pass()
+    changed.pass()
+    expect changed.scanner.highlight() == steady.scanner.highlight()
+  }
+
+  expect not changed.scanner.is_scanning()
+}
+
+test "whatever a slider does in a grace period, the last item or the lit one can be chosen" (
+  pace: Pace,
+  slider: List<Pace?>,
+) {
+  var person = Person(grid("abc"), Settings { timing: pace.timing() })
+  _ = person.scanner.start(person.now)
+  person.pass()
+  grace_end = person.now + person.grace()
+  for position in slider { _ = person.act(0, :retime(position, none)) }
+
+  // The program's timer runs until the press.
+  (pressed, expected) = each((grace_end - 1us, "a"), (grace_end, "b"))
+  while person.scanner.deadline() is some(due) and due <= pressed { _ = person.scanner.tick(due) }
+  expect person.scanner.highlight() == :control("b")
+  expect person.scanner.press(pressed).activated == expected
 }
 
 test "every key of a full keyboard can be chosen, on time or late" {
