@@ -6,7 +6,7 @@
 
 pub module
 
-part proofs/holds, proofs/laws, proofs/steps
+part proofs/holds, proofs/laws, proofs/speed, proofs/steps
 
 import ./scan/controls
 import ./scan/cursor { Cursor, Passes }
@@ -80,13 +80,23 @@ pub type Scanner {
     }
   }
   // The person's settings last, and only `update` changes what the next scan goes through.
-  claim every pub method { identical(@settings, old @settings) }
+  claim every pub method except [set_timing] { identical(@settings, old @settings) }
   claim every pub method except [update] {
     identical(@plan, old @plan) and identical(@enabled, old @enabled)
   }
   claim if @settings.order is :by_usage and @plan is some(whole) { usage.is_most_used_first(whole) }
   // No turn is backdated to a time when something else was lit.
   claim every pub method { @since >= old @since }
+  // Only a change of speed begins a turn again, and never from before it began.
+  claim every pub method except [set_timing] { @retimed is none or @retimed == old @retimed }
+  claim if @retimed is some(changed) { changed >= @since }
+  // Until such a change, a grace period is the one in the settings.
+  claim if @left is some(turn) {
+    turn.until >= @since
+      and if @retimed is none {
+        @settings.timing is some(pace) and turn.until == @since + pace.grace
+      }
+  }
   // Only a press sets a quiet time, and it's never cut short.
   claim every pub method except [press, up] { @quiet_end == old @quiet_end }
   claim every pub method { @quiet_end >= old @quiet_end }
@@ -130,7 +140,10 @@ type Stage =
 pub fn Scanner.new(all: [Control], take chosen: Settings = Settings {}) -> Scanner
     fails BadSetting | DuplicateId {
   claim succeeds == ((old chosen).problem() is none and controls.has_distinct_ids(all))
-  claim if succeeds { not result.is_scanning() and result.left is none }
+  claim if succeeds {
+    not result.is_scanning() and result.left is none and result.retimed is none
+  }
+
   claim if succeeds {
     result.is_released() and result.quiet_end == MonotonicTime.distant_past()
   }
@@ -201,6 +214,30 @@ fn plan_for(all: [Control], chosen: Settings) -> Item? {
 // as it was. The timing that's already in force changes nothing.
 pub fn Scanner.set_timing(edit self, now: MonotonicTime, timing: Timing?) -> Outcome
     fails BadSetting {
+  // It's refused just when a new scanner would be, and for the same reason.
+  spec wanted = Settings { ..old @settings, timing }
+  claim if wanted.problem() is some(problem) {
+    fails BadSetting(reason) and reason == problem
+  } else {
+    succeeds
+  }
+
+  claim if fails or timing == old @settings.timing { identical(self, old self) }
+
+  claim if succeeds {
+    result.highlight == (old self).highlight() and result.activated is none
+  }
+
+  claim if succeeds {
+    result.deadline == @deadline() and identical(@settings, wanted)
+  }
+
+  // The group, the pass, any grace period, quiet time or hold, and the next scan are as they were.
+  claim identical(self, Scanner { ..old self, settings: @settings, retimed: @retimed })
+  claim if succeeds and timing != old @settings.timing {
+    @retimed == max(now, old @retimed else @since)
+  }
+
   if timing == @settings.timing { return @outcome() }
 
   chosen = Settings { ..@settings, timing }
@@ -214,7 +251,7 @@ pub fn Scanner.start(edit self, now: MonotonicTime) -> Outcome {
   claim result.highlight == @highlight() and result.deadline == @deadline()
   claim result.activated is none
   claim identical(@cursor, @plan.map(whole => Cursor(whole))) and @left is none and @hold is none
-  claim @since == max(now, old @since)
+  claim @since == max(now, old @since) and @retimed is none
 
   @hold = none
   @move_to(@plan.map(whole => Cursor(whole)), now)
@@ -241,7 +278,10 @@ pub fn Scanner.tick(edit self, now: MonotonicTime) -> Outcome {
   spec is_due = (old self).deadline() is some(due) and now >= due
   claim if not is_due { identical(self, old self) }
   claim if is_due and old @hold is none {
-    old @cursor is some(from) and identical(@cursor, from.next(@settings.passes)) and @since == now
+    old @cursor is some(from)
+      and identical(@cursor, from.next(@settings.passes))
+      and @since == now
+      and @retimed is none
   }
 
   // At the back hold it leaves the group that the hold was aimed in, and waits for the up.
@@ -292,7 +332,7 @@ pub fn Scanner.press(edit self, now: MonotonicTime, switch: Switch = :select) ->
   claim if old @left is none and now < old @since { result.activated is none }
 
   // A press that takes effect begins a full turn, and ends the grace period that it may have used.
-  claim (@since == max(now, old @since) and @left is none)
+  claim (@since == max(now, old @since) and @retimed is none and @left is none)
     or (identical(self, old self) and result.activated is none)
 
   // A press that moves the highlight or activates begins the quiet time, and none sets another.
@@ -472,9 +512,9 @@ pub fn Scanner.deadline(self) -> MonotonicTime? {
       and @cursor is some(here)
       and @settings.timing is some(pace) {
     if here.at == 0 or (here.at == here.first and here.passes_done == 0) {
-      due == max(@since, @quiet_end) + pace.dwell + pace.first_pause
+      due == @counted_from(pace.dwell, pace.first_pause) + pace.dwell + pace.first_pause
     } else {
-      due == max(@since, @quiet_end) + pace.dwell
+      due == @counted_from(pace.dwell, 0s) + pace.dwell
     }
   }
 
@@ -525,6 +565,14 @@ fn Scanner.is_late_for_dark_turn(self, time: MonotonicTime) -> Bool {
 // Whether a press or a hold that begins at this time counts.
 fn Scanner.is_listening(self, time: MonotonicTime) -> Bool { @hold is none and time >= @quiet_end }
 
+// The time from which a turn is counted. That's its start, or else the latest change of speed in
+// it, unless the turn would then be over by the end of the grace period.
+spec fn Scanner.counted_from(self, dwell: Duration, pause: Duration) -> MonotonicTime {
+  changed = @retimed else return max(@since, @quiet_end)
+  from = max(changed, @quiet_end)
+  if from + dwell + pause <= @grace_end() { @grace_end() } else { from }
+}
+
 // Whether every switch is up.
 spec fn Scanner.is_released(self) -> Bool {
   @hold is none and not (@held.has(:select) or @held.has(:next) or @held.has(:back))
@@ -538,6 +586,10 @@ fn Scanner.grace_end(self) -> MonotonicTime { @left?.until else @since }
 fn Scanner.move_to(edit self, take cursor: Cursor?, now: MonotonicTime, take left: Turn? = none) {
   proved require if cursor is some(here) and left is some(turn) {
     identical(here.whole(), turn.cursor.whole())
+  }
+
+  proved require if left is some(turn) {
+    @settings.timing is some(pace) and turn.until == max(now, @since) + pace.grace
   }
 
   // A press may have waited in a queue while the timer moved. Its turn mustn't date from before

@@ -22,12 +22,15 @@ fn hold_is_a_press(
   spec quiet_time = before.settings.quiet_time
   claim if result.0 is not none or not identical(scanner.cursor, before.cursor) {
     scanner.since == max(max(up, down), before.since)
+      and scanner.retimed is none
       and scanner.left is none
       and (quiet_time == 0s or scanner.quiet_end == max(up, down) + quiet_time)
   }
 
   // If the single press would have left the turn running, so does the hold.
-  claim if down > before.since and twin.since == before.since { is_undisturbed(scanner, before) }
+  claim if down > before.since and twin.since == before.since {
+    is_undisturbed(scanner, before) and scanner.retimed == before.retimed
+  }
 
   length = max(up, down) - down
   is_long = switch is :select and scanner.settings.back_hold is some(long) and length >= long
@@ -53,7 +56,7 @@ fn hold_does_one_thing(
   spec before = old scanner
   spec aim = before.aimed_at(down)
   spec length = max(up, down) - down
-  claim is_undisturbed(scanner, before)
+  claim (is_undisturbed(scanner, before) and keeps_speed(scanner, before, calls))
     or if aim is some(from) {
       match switch {
         :select =>
@@ -81,7 +84,10 @@ fn hold_does_one_thing(
   }
 
   claim if length < scanner.settings.least_hold and ticks_come_by(calls, up) {
-    result is none and is_undisturbed(scanner, before) and scanner.hold is none
+    result is none
+      and is_undisturbed(scanner, before)
+      and keeps_speed(scanner, before, calls)
+      and scanner.hold is none
   }
 
   _ = scanner.down(down, switch)
@@ -92,7 +98,7 @@ fn hold_does_one_thing(
       and if hold.stage is :backed_out {
         switch is :select and aim is some(from) and identical(scanner.cursor, from.leave())
       } else {
-        is_undisturbed(scanner, before)
+        is_undisturbed(scanner, before) and keeps_speed(scanner, before, calls)
       }
 
     invariant if length < scanner.settings.least_hold and ticks_come_by(calls, up) {
@@ -112,6 +118,7 @@ type Call =
   | down(MonotonicTime, Switch)
   | up(MonotonicTime, Switch)
   | update(List<Control>)
+  | set_timing(MonotonicTime, Timing?)
 
 // Makes a call, unless it would end the hold, and returns what it activated.
 fn call_during(edit scanner: Scanner, held: Switch, call: Call) -> Text? {
@@ -123,6 +130,7 @@ fn call_during(edit scanner: Scanner, held: Switch, call: Call) -> Text? {
     :down(now, switch) => scanner.down(now, switch).activated
     :up(now, switch) => if switch == held { none } else { scanner.up(now, switch).activated }
     :update(all) => (scanner.update(all).activated) catch _ { none }
+    :set_timing(now, timing) => (scanner.set_timing(now, timing).activated) catch _ { none }
   }
 }
 
@@ -137,6 +145,12 @@ spec fn is_undisturbed(after: Scanner, before: Scanner) -> Bool {
     and after.since == before.since
     and identical(after.left, before.left)
     and after.quiet_end == before.quiet_end
+}
+
+// Whether the turn is timed as it was, unless one of these calls gave a timing.
+spec fn keeps_speed(after: Scanner, before: Scanner, calls: [Call]) -> Bool {
+  (after.retimed == before.retimed and after.settings.timing == before.settings.timing)
+    or any call in calls { call is :set_timing(_, _) }
 }
 
 // Whether the up was passed in order, before any tick that came after it.
