@@ -45,6 +45,7 @@ Build it with `stet build demo/main.stet -o tmp/demo`, and run `tmp/demo`.
 | `down(now)`, `up(now)` | In place of `press`, report a switch going down and coming up. They take `:next` or `:back` too. |
 | `tick(now)` | If the deadline has come, moves the highlight on, or backs out of a long hold. |
 | `update(controls)` | Replaces the controls or their counts. For a new screen, call `start` next. |
+| `set_timing(now, timing)` | Changes the speed, or with `none` turns the timer off, and keeps the person's place. It fails on a bad timing. |
 | `start(now)`, `stop()` | Begins a new scan without a press, or ends the current one. |
 | `highlight()`, `deadline()`, `is_scanning()` | Say how things stand. `highlight().has(id)` tests one control. |
 | `expected_steps()` | The mean turns of the highlight for each choice, for comparing layouts. |
@@ -90,10 +91,34 @@ _ = scanner.up(began + 5s)          // The top row's turn begins.
 - If you can't see a switch come up, call `press`, and set `quiet_time` to absorb bounce and tremor.
   The least hold and the back hold don't apply to it, and it's ignored during a hold.
 
+## Changing the speed
+Call `set_timing` whenever you like, as when a helper moves a slider or the person chooses a
+"slower" key. The item that's lit stays lit, and gets a full turn at the new speed, counted from the
+change. The scan goes on in the same group and pass, and later scans use the new timing too.
+
+```stet
+slow = Timing { dwell: 2s, first_pause: 800ms, grace: 400ms }
+var scanner = Scanner(controls)
+_ = scanner.start(began)                     // Lights the top row, until 1.5s.
+_ = scanner.set_timing(began + 700ms, slow)  // It's still lit, now until 3.5s.
+_ = scanner.set_timing(began + 900ms, slow)  // That's already in force, so nothing changes.
+_ = scanner.set_timing(began + 1s, none)     // With no timer, it waits for a switch.
+```
+
+- Reset your timer from the `deadline` that it returns. Between scans, a change starts nothing.
+- You may pass the timing on every frame. Each different one begins the turn again, so the highlight
+  waits while a slider is being dragged.
+- It fails with the `BadSetting` that a new scanner would, and then nothing changes. The grace has
+  to be less than the dwell, so a slider for the dwell may have to lower the grace too.
+- A grace period, a hold or a quiet time that's under way goes on as it was. If a faster turn would
+  be over by the end of that grace period, it's counted from there, so both items can be chosen.
+- With no timer, only `:next` steps the highlight, so don't offer that to someone with one switch.
+
 ## Time
 A scanner has no clock, and can't tell what you've drawn, so:
 - Pass reports in the order that they were made, and pass any that are waiting before you call
-  `tick`, `update` or `stop`. A tick at the back hold backs out, even if an `up` is still waiting.
+  `tick`, `update`, `set_timing` or `stop`. A tick at the back hold backs out, even if an `up` is
+  still waiting.
 - Presses that piled up while your program was stalled count as if each had been handled at once, so
   the later ones may choose unseen.
 - Take every time from one clock. A scanner's time never goes back, so one that's too far ahead
@@ -102,10 +127,10 @@ A scanner has no clock, and can't tell what you've drawn, so:
 ## What's proved
 These hold for any controls, settings and times, in calls that return. The rules that take several
 calls are in proofs/. The person in them begins with every switch up, and selects once any grace
-period and quiet time are over. The controls don't change while they're choosing one, unless it says
-otherwise. They act as early as they can, and claims on `press` and `tick` say that acting later, or
-stepping in place of waiting, makes the same move. The first two rules hold whether they use single
-presses or holds.
+period and quiet time are over. The controls and the speed may have changed at any time before, but
+don't while they're choosing a control, unless it says otherwise. They act as early as they can, and
+claims on `press` and `tick` say that acting later, or stepping in place of waiting, makes the same
+move. The first two rules hold whether they use single presses or holds.
 - **Every enabled control is reachable,** wherever the highlight is. Someone who selects whenever
   their control is lit, and otherwise waits or steps, activates it in this scan or the next. From
   inside a wrong group, or just out of one, they don't need the next, unless the control was added
@@ -130,18 +155,25 @@ presses or holds.
   starts at the time that you passed, but never before the one that it follows. If it starts in
   quiet time, the dwell is counted from the end of that. During a hold, the only deadline is the
   back hold's.
+- **A change of speed never moves the highlight or activates anything.** It keeps the group, the
+  pass, the other settings, and any grace period, hold or quiet time. After any changes, a press or
+  an up makes the move that it would have made with none. The timing in force changes nothing.
+- **After a change, the lit item gets a full turn at the new speed,** counted from the latest of the
+  change, any earlier one in that turn, the turn's start and the end of quiet time. If it would then
+  be over by the end of the grace period, it's counted from there. With no timer it has no deadline.
 - **A hold that lasts the least hold makes the move that a single press at its down would have.** A
   hold of select that lasts the back hold makes that of `:back`, whether or not the tick comes
   first. If it moves the highlight or activates, its turn and the quiet time date from its up.
 - **One hold makes one move at most, from the item that it was aimed at,** whatever ticks, updates,
-  presses and other switches come during it. It activates only at its up, and only that item, if it
-  had been seen lit and is still enabled.
+  presses, changes of speed and other switches come during it. It activates only at its up, and only
+  that item, if it had been seen lit and is still enabled.
 - **A brush changes nothing,** as long as its up is passed before any later tick.
 - **Whatever begins in quiet time, or during a hold, is ignored whole.** So is a hold after `start`
   or `stop`, a repeated down, and an up with no down. A single press that moves the highlight or
   activates begins the quiet time, and nothing cuts that short.
 - **Only the select switch activates, and only a control that's enabled.** That ends the scan.
-- **Only a repeated id or a bad setting is refused,** and a refused `update` changes nothing.
+- **Only a repeated id or a bad setting is refused,** and a refused `update` or `set_timing` changes
+  nothing. A timing is refused just when a new scanner would refuse it, and for the same reason.
 
 The rules for the grace period and for holds leave out a turn, a grace period or a hold that runs to
 the end of the clock's range.
@@ -163,7 +195,7 @@ the end of the clock's range.
 
 tests/model.tests compares every call's outcome with a plain model, and tests/person.tests tries the
 rules from a person's side. Both draw the screen, the settings, the timing, queued presses, holds,
-and controls that are added, removed or disabled during a scan. tests/holds.tests has examples of
-holds and quiet time.
+changes of speed, and controls that are added, removed or disabled during a scan. tests/holds.tests
+has examples of holds and quiet time, and tests/speed.tests of changing the speed.
 
 Indexes and arithmetic that aren't proved safe are checked at run time.
