@@ -126,41 +126,44 @@ A scanner has no clock, and can't tell what you've drawn, so:
 
 ## What's proved
 These hold for any controls, settings and times, in calls that return. The rules that take several
-calls are in proofs/. The person in them begins with every switch up, and selects once any grace
-period and quiet time are over. The controls and the speed may have changed at any time before, but
-don't while they're choosing a control, unless it says otherwise. They act as early as they can, and
-claims on `press` and `tick` say that acting later, or stepping in place of waiting, makes the same
-move. The first two rules hold whether they use single presses or holds.
+calls are in proofs/. Unless a rule says otherwise, the controls and the speed may have changed at
+any time before, but don't change while the person is choosing.
+
+The first three rules are about a person who begins with no switch down, and presses once any grace
+period and quiet time are over. They wait for the timer, or if there's none, step with `:next`.
+Pressing later in a turn, or stepping in place of waiting, makes the same move. The first two rules
+hold for both single presses and holds.
+
 - **Every enabled control is reachable,** wherever the highlight is. Someone who selects whenever
-  their control is lit, and otherwise waits or steps, activates it in this scan or the next. From
-  inside a wrong group, or just out of one, they don't need the next, unless the control was added
-  or enabled after this one began.
+  their control is lit, and otherwise waits or steps, activates it in this scan or the next. A
+  wrong group doesn't cost them the scan, unless the control was added or enabled after it began.
 - **Every group can be left.** Someone who only waits, or only steps, is back on the group itself
-  within their passes over it, with nothing activated. The back switch does that at once. From the
+  after `passes` passes at most, with nothing activated. The back switch does that at once. From the
   outermost group, the scan ends.
 - **Reordering by usage never adds steps.** Someone who chooses each enabled control as often as
   it's been used, each time in a new scan, takes no more turns than they would with `:by_position`.
-- **A scanner keeps to the person's settings,** when it's made and after each `update`. A new scan
-  goes through the groups of their layout. With `:by_usage`, every control stays in its group and
-  the most used item is first in each, and with `:by_position` the layout isn't reordered.
+- **Reordering follows the `order` setting,** in a new scanner and after each `update`. With
+  `:by_usage`, every control stays in its group, and the most used item is first in each. With
+  `:by_position`, the layout isn't reordered. Making the layout's groups is only tested.
 - **A scan keeps its order** until it ends or you call `start`. `update` doesn't move the highlight.
 - **A press within the grace period selects the item just left,** and a later one selects the item
-  that's lit. One that's stamped before the timer's last move selects the item just left if it was
-  made in that item's time. Any other that's stamped before the last move activates nothing. A late
-  `:next` or `:back` acts on the item just left too. If the controls change after the move, a late
-  press can lose its item, but never gains one that was dark when its turn ended. A press during a
-  hold or quiet time is ignored, but quiet time never reaches into a grace period.
+  that's lit. A late `:next` or `:back` acts on the item just left too. If the controls change after
+  the move, a late press can lose its item, but never selects one that was dark when its turn ended.
+  Quiet time never reaches into a grace period.
+- **A press that's stamped before the last move** selects the item just left, if the timer made that
+  move and the press was made in that item's time. Otherwise it activates nothing.
 - **Each turn's deadline is the dwell after its start,** plus the first pause for a group's first
   item or a group that was just left. That outlasts the grace period of the turn before. A turn
   starts at the time that you passed, but never before the one that it follows. If it starts in
   quiet time, the dwell is counted from the end of that. During a hold, the only deadline is the
   back hold's.
 - **A change of speed never moves the highlight or activates anything.** It keeps the group, the
-  pass, the other settings, and any grace period, hold or quiet time. After any changes, a press or
-  an up makes the move that it would have made with none. The timing in force changes nothing.
-- **After a change, the lit item gets a full turn at the new speed,** counted from the latest of the
-  change, any earlier one in that turn, the turn's start and the end of quiet time. If it would then
-  be over by the end of the grace period, it's counted from there. With no timer it has no deadline.
+  pass, the other settings, and any grace period, hold or quiet time. The next press or up makes the
+  move that it would have made anyway. Passing the timing that's already in force changes nothing.
+- **After a change, the lit item gets a full turn at the new speed,** or with no timer, no deadline.
+  The turn is counted from the change, but never from before its own start, an earlier change or the
+  end of quiet time. If it would be over by the end of a running grace period, it's counted from
+  there. Otherwise that period is part of the turn, and may leave only a moment to choose the item.
 - **A hold that lasts the least hold makes the move that a single press at its down would have.** A
   hold of select that lasts the back hold makes that of `:back`, whether or not the tick comes
   first. If it moves the highlight or activates, its turn and the quiet time date from its up.
@@ -168,20 +171,24 @@ move. The first two rules hold whether they use single presses or holds.
   presses, changes of speed and other switches come during it. It activates only at its up, and only
   that item, if it had been seen lit and is still enabled.
 - **A brush changes nothing,** as long as its up is passed before any later tick.
-- **Whatever begins in quiet time, or during a hold, is ignored whole.** So is a hold after `start`
-  or `stop`, a repeated down, and an up with no down. A single press that moves the highlight or
-  activates begins the quiet time, and nothing cuts that short.
+- **Whatever begins in quiet time, or during a hold, is ignored whole.** So is a hold that's under
+  way when you call `start` or `stop`, a repeated down, and an up with no down. A single press that
+  moves the highlight or activates begins the quiet time, and nothing cuts that short.
 - **Only the select switch activates, and only a control that's enabled.** That ends the scan.
 - **Only a repeated id or a bad setting is refused,** and a refused `update` or `set_timing` changes
-  nothing. A timing is refused just when a new scanner would refuse it, and for the same reason.
+  nothing. A timing is refused just when a new scanner would refuse it.
 
 The rules for the grace period and for holds leave out a turn, a grace period or a hold that runs to
 the end of the clock's range.
 
 ## What's only tested
+- That the groups have the shape that `layout` asks for: none for `:linear`, rows for `:rows`, and
+  at most n items at each level for `:groups(n)`.
 - Which controls share a row or a patch, their order by position, and that neither depends on
   counts or on how you listed the controls. So it's only tested that new counts move no key under
   `:by_position`.
+- That a group gets all of its `passes` before the highlight backs out.
+- Which `BadSetting` a refusal gives, and that `set_timing` gives the same one as a new scanner.
 - That the order from new counts is no worse than the one from earlier counts, and that items which
   are used equally stay in order of position.
 - That `expected_steps()` is the mean that a person takes.
