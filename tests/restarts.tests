@@ -1,0 +1,58 @@
+// What a start by the caller does to the presses and holds around it.
+import switchscan { Scanner, Settings }
+import ../scan/helpers { grid, ms, used }
+import ./outcomes { chose, lit }
+
+const plain = Settings { order: :by_position }
+
+fn started(picture: Str, chosen: Settings = plain) -> Scanner {
+  var scanner = Scanner(grid(picture), chosen)
+  _ = scanner.start(ms(0))
+  scanner
+}
+
+// The timer has just ended the scan: at 7000 for "abc", and at 5000 for "abc/def".
+fn run_out(picture: Str, chosen: Settings = plain) -> Scanner {
+  var scanner = started(picture, chosen)
+  while scanner.deadline() is some(due) { _ = scanner.tick(due) }
+  scanner
+}
+
+test "a late press or hold gets the item just left, though the caller has restarted" {
+  (made, expected) = each((7050, "c"), (7149, "c"), (7150, "a"))
+  var scanner = run_out("abc")
+  expect scanner.start(ms(7000)) == lit("a", 8500)
+  if each(false, true) {
+    _ = scanner.down(ms(made))
+    expect scanner.up(ms(made + 70)) == chose(expected)
+  } else {
+    expect scanner.press(ms(made)) == chose(expected)
+  }
+}
+
+test "a grace period outlasts a restart that comes a moment later, to its own end" {
+  (made, expected) = each((5050, lit("d", 6550)), (5170, lit("a", 6670)))
+  var scanner = run_out("abc/def")
+  expect scanner.start(ms(5020)) == lit("abc", 6520)
+  expect scanner.press(ms(made)) == expected
+}
+
+test "a grace period outlasts starts in mid-scan" {
+  var scanner = started("abc")
+  for due in [1500, 2500] { _ = scanner.tick(ms(due)) }
+  for now in [2510, 2520] { expect scanner.start(ms(now)) == lit("a", now + 1500) }
+  expect scanner.press(ms(2649)) == chose("b")
+}
+
+test "a screen is the same if its groups and order are, whatever its places and counts" {
+  var scanner = run_out("abc", Settings { order: each(:by_position, :by_usage) })
+  _ = scanner.update(each(grid("abc"), grid("/a.b.c"), used(grid("abc"), [3, 2, 1])))
+  expect scanner.start(ms(7000)) == lit("a", 8500)
+  expect scanner.press(ms(7050)) == chose("c")
+}
+
+test "a press that waited in a queue during a restart still gets the item just left" {
+  var scanner = run_out("abc")
+  _ = scanner.start(ms(each(7120, 7200)))
+  expect scanner.press(ms(each(6900, 7100))) == chose("c")
+}
