@@ -182,6 +182,13 @@ fn Person.work(edit self, switch: Switch) -> Outcome {
   @lift_after(@settings.least_hold, switch)
 }
 
+// After a pause, holds a switch for `extra` past the least hold, or with none makes a single press.
+pub fn Person.strike(edit self, pause: Pause, switch: Switch, extra: Pause?) -> Outcome {
+  longer = extra else return @act(pause, :input(:press(switch)))
+  expect @perform(pause, :down(switch, none)).activated is none
+  @lift_after(@settings.least_hold + longer * 1ms, switch)
+}
+
 // Keeps a switch down for this long, with the program's timer running, and then lets it go.
 pub fn Person.lift_after(edit self, length: Duration, switch: Switch) -> Outcome {
   @now += length

@@ -1,6 +1,7 @@
 // What a start by the caller does to the presses and holds around it.
-import switchscan { Scanner, Settings }
-import ../scan/helpers { grid, ms, used }
+import switchscan { Scanner, Settings, Switch }
+import ../scan/helpers as screens { grid, ms, used }
+import ./helpers { Input, Pace, Pause, Setup }
 import ./outcomes { chose, lit }
 
 const plain = Settings { order: :by_position }
@@ -55,4 +56,35 @@ test "a press that waited in a queue during a restart still gets the item just l
   var scanner = run_out("abc")
   _ = scanner.start(ms(each(7120, 7200)))
   expect scanner.press(ms(each(6900, 7100))) == chose("c")
+}
+
+test "restarts of the same screen make no difference to any late press or hold" (
+  setup: Setup,
+  pace: Pace,
+  earlier: List<(Pause, Input)>,
+  restarts: List<Pause>,
+  late: Pause,
+  switch: Switch,
+  extra: Pause?,
+) {
+  var steady = Setup { ..setup, pace }.person()
+  for (pause, input) in earlier { _ = steady.act(pause, :input(input)) }
+  if not steady.scanner.is_scanning() { _ = steady.scanner.start(steady.now) }
+  if steady.enabled().is_empty() or pace.grace == 0 { return }
+  steady.pass()
+
+  // These changes keep the groups and their order.
+  var restarted = copy steady
+  for edit control in restarted.controls {
+    control.bounds.x += 100
+    control.uses *= 2
+  }
+
+  _ = restarted.scanner.update(restarted.controls)
+  delay = late % pace.grace
+  for pause in restarts {
+    _ = restarted.scanner.start(restarted.now + pause % (delay + 1) * 1ms)
+  }
+
+  expect restarted.strike(delay, switch, extra) == steady.strike(delay, switch, extra)
 }
