@@ -12,7 +12,8 @@
 2. I can leave any group without activating anything.
 3. Reordering by usage never makes me take more steps on average.
 4. The order never changes while I'm in a scan.
-5. If I press within the grace period, I get the item that the highlight just left.
+5. If I press within the grace period, I get the item that the highlight just left, even if the
+   caller has restarted the same screen.
 6. Nothing is activated unless it's enabled, and I selected it in a turn in which it was lit.
 7. One hold does one thing at most, and only to the item I was aiming at when the switch went down.
 8. A brush, or anything I begin in the quiet time, never activates a control, enters or leaves a
@@ -39,8 +40,13 @@
 - Only a move by the timer starts a grace period. A move by a second switch doesn't.
 - The grace period includes the moment of the move, but not its own end. It applies to every switch,
   and carries over backing out and the end of a scan. A press that takes effect ends it.
+- A grace period outlasts a `start` of the same screen, to its own end. That's one with the same
+  enabled ids in the same groups and order, whatever their places and counts. A late press then does
+  just what it would have with no restart, so a late `next` or `back` can end the new scan. `stop`,
+  or a `start` of any other screen, ends the grace period.
 - A press that's stamped before the last move is for the item just left, if the timer made that move
-  and the press was made in that item's time. Any other such press is ignored during a scan.
+  and the press was made in that item's time. Restarts of the same screen since then don't change
+  that. Any other press from before a move or a `start` is ignored during a scan.
 - Between scans, `select` and `next` start one, and `back` does nothing.
 - A turn that a press or `start` begins dates from its stamp, so presses that piled up in a stall
   count as if each had been handled at once. But a turn never begins before the last move.

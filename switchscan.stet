@@ -70,14 +70,10 @@ pub type Scanner {
 }
   claim @settings.problem() is none
   claim every id in @enabled { @plan is some(whole) and whole.copies(id) > 0 }
-  claim if @cursor is some(here) and @left is some(turn) {
-    identical(here.whole(), turn.cursor.whole())
-  }
+  claim if @cursor is some(here) and @left is some(turn) { is_same_screen(turn.cursor, here) }
   // A scan keeps its order until it ends, or the program starts another.
   claim every pub method except [start] {
-    if old @cursor is some(before) and @cursor is some(after) {
-      identical(after.whole(), before.whole())
-    }
+    if old @cursor is some(before) and @cursor is some(after) { is_same_screen(after, before) }
   }
   // The person's settings last, and only `update` changes what the next scan goes through.
   claim every pub method except [set_timing] { identical(@settings, old @settings) }
@@ -90,13 +86,6 @@ pub type Scanner {
   // Only a change of speed begins a turn again, and never from before it began.
   claim every pub method except [set_timing] { @retimed is none or @retimed == old @retimed }
   claim if @retimed is some(changed) { changed >= @since }
-  // Until such a change, a grace period is the one in the settings.
-  claim if @left is some(turn) {
-    turn.until >= @since
-      and if @retimed is none {
-        @settings.timing is some(pace) and turn.until == @since + pace.grace
-      }
-  }
   // Only a press sets a quiet time, and it's never cut short.
   claim every pub method except [press, up] { @quiet_end == old @quiet_end }
   claim every pub method { @quiet_end >= old @quiet_end }
@@ -246,15 +235,18 @@ pub fn Scanner.set_timing(edit self, now: MonotonicTime, timing: Timing?) -> Out
   @outcome()
 }
 
-// Begins a new scan, in place of any that's under way. Any hold is ignored from then on.
+// Begins a new scan, in place of any that's under way. Any hold is ignored from then on. If the
+// screen is the same, a late press is still for the item just left.
 pub fn Scanner.start(edit self, now: MonotonicTime) -> Outcome {
   claim result.highlight == @highlight() and result.deadline == @deadline()
   claim result.activated is none
-  claim identical(@cursor, @plan.map(whole => Cursor(whole))) and @left is none and @hold is none
+  claim identical(@cursor, @plan.map(whole => Cursor(whole))) and @hold is none
   claim @since == max(now, old @since) and @retimed is none
+  claim identical(@left, if (old self).is_screen_unchanged() { old @left } else { none })
 
+  left = if @is_screen_unchanged() { @left } else { none }
   @hold = none
-  @move_to(@plan.map(whole => Cursor(whole)), now)
+  @move_to(@plan.map(whole => Cursor(whole)), now, left)
   @outcome()
 }
 
@@ -282,6 +274,8 @@ pub fn Scanner.tick(edit self, now: MonotonicTime) -> Outcome {
       and identical(@cursor, from.next(@settings.passes))
       and @since == now
       and @retimed is none
+      and @settings.timing is some(pace)
+      and @grace_end() == now + pace.grace
   }
 
   // At the back hold it leaves the group that the hold was aimed in, and waits for the up.
@@ -451,7 +445,8 @@ fn Scanner.act(
   cursor = @aimed_at(aimed) else {
     if @is_scanning() or switch is :back { return @outcome() }
     if @plan is not none { @begin_quiet_time(now) }
-    return @start(now)
+    @move_to(@plan.map(whole => Cursor(whole)), now)
+    return @outcome()
   }
 
   // Nobody can have meant an item that had its turn in the dark, even if it's been enabled since.
@@ -549,12 +544,22 @@ fn Scanner.offers(self, item: Item) -> Bool {
   item.ids().any(id => @enabled.has(id))
 }
 
+// Whether a new scan would go through the same controls as the last, in the same groups and order.
+fn Scanner.is_screen_unchanged(self) -> Bool {
+  last = (@left?.cursor else @cursor) else return false
+  @plan is some(whole) and last.whole().has_same_order(Cursor(whole).whole())
+}
+
+spec fn is_same_screen(one: Cursor, other: Cursor) -> Bool {
+  identical(one.whole(), other.whole()) or one.whole().has_same_order(other.whole())
+}
+
 // The item that a press at this time is for. There's none between scans, or if the press is so old
 // that its item has been forgotten.
 fn Scanner.aimed_at(self, time: MonotonicTime) -> Cursor? {
   if time >= @grace_end() { return @cursor }
   left = try @left
-  if time >= left.from { left.cursor } else { none }
+  if left.from <= time < left.until { left.cursor } else { none }
 }
 
 // Whether a press at this time is for the item just left, and that was dark when its turn ended.
@@ -581,15 +586,11 @@ spec fn Scanner.is_released(self) -> Bool {
 // When the lit item's turn began, or began again at a new speed.
 fn Scanner.timed_from(self) -> MonotonicTime { @retimed else @since }
 
-fn Scanner.grace_end(self) -> MonotonicTime { @left?.until else @since }
+fn Scanner.grace_end(self) -> MonotonicTime { max(@since, @left?.until else @since) }
 
 fn Scanner.move_to(edit self, take cursor: Cursor?, now: MonotonicTime, take left: Turn? = none) {
   proved require if cursor is some(here) and left is some(turn) {
-    identical(here.whole(), turn.cursor.whole())
-  }
-
-  proved require if left is some(turn) {
-    @settings.timing is some(pace) and turn.until == max(now, @since) + pace.grace
+    is_same_screen(turn.cursor, here)
   }
 
   // A press may have waited in a queue while the timer moved. Its turn mustn't date from before

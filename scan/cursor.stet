@@ -60,7 +60,7 @@ pub fn Cursor.next(self, passes: Passes) -> Cursor? {
 }
 
 // The outermost group, which holds the whole order of this scan.
-pub spec fn Cursor.whole(self) -> Frozen<Group> {
+pub fn Cursor.whole(self) -> Frozen<Group> {
   if @outer is some(around) { around.whole() } else { @group }
 }
 

@@ -35,6 +35,22 @@ pub fn Item.ids(self) -> List<Text> {
   }
 }
 
+// Whether two groups have the same ids in the same groups and order, whatever their places and
+// counts are.
+pub fn Group.has_same_order(self, other: Group) -> Bool {
+  if @items.size != other.items.size { return false }
+  for at, item in @items {
+    is_same = match item {
+      :control(control) => other.items[at] is :control(twin) and control.id == twin.id
+      :group(group) => other.items[at] is :group(twin) and group.has_same_order(twin)
+    }
+
+    if not is_same { return false }
+  }
+
+  true
+}
+
 // How many times a control is in this item.
 pub spec fn Item.copies(self, id: Str) -> Int {
   claim result >= 0

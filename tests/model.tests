@@ -21,6 +21,10 @@ fn node_for(item: Item, controls: [Control], settings: Settings) -> Node {
   }
 }
 
+fn Node.outline(self) -> Text {
+  if @inside.is_empty() { @ids[0] } else { "({@inside.map(node => node.outline()).join(" ")})" }
+}
+
 // A group that the scan is in. `turns` lists the place of the lit item, and of each one to come.
 type Level { nodes: List<Node>, turns: List<Int>, is_fresh: Bool = true }
 
@@ -48,6 +52,9 @@ fn Position.step(edit self, passes: Int) {
 // The item that a press is for, and what the person saw there.
 type Aim { position: Position, seen: Highlight }
 
+// What the timer moved on from, and the times between which presses are for it.
+type Earlier { aim: Aim, from: MonotonicTime, until: MonotonicTime }
+
 type Hold {
   switch: Switch,
   down: MonotonicTime,
@@ -62,11 +69,10 @@ type Model {
   enabled: List<Control>,
   position: Position = Position {},
   moved: MonotonicTime = MonotonicTime.distant_past(),
-  // If the timer made the last move: where from, the time from which presses were for that, and
-  // what was lit there.
-  earlier: (Position, MonotonicTime, Highlight)? = none,
-  // The grace that was in force at the last move, and the stamp of each change of speed since then.
-  grace: Duration = 0s,
+  // The groups and the order of the latest scan, written out.
+  screen: Text = "",
+  earlier: Earlier? = none,
+  // The stamp of each change of speed since the last move.
   changes: List<MonotonicTime> = [],
   // The stamp of every press that took effect.
   presses: List<MonotonicTime> = [],
@@ -101,7 +107,7 @@ fn Model.deadline(self) -> MonotonicTime? {
   is_first = level.is_fresh or level.turns[0] == 0
   length = if is_first { timing.dwell + timing.first_pause } else { timing.dwell }
   from = (@quiet_ends() + @changes).filter(time => time > @moved).max() else @moved
-  is_swallowed = not @changes.is_empty() and @opens() - from >= length
+  is_swallowed = @opens() - from >= length
   (if is_swallowed { @opens() } else { from }) + length
 }
 
@@ -117,7 +123,7 @@ fn Model.outcome(self, activated: Text? = none) -> Outcome {
 
 // The time from which presses are for the lit item.
 fn Model.opens(self) -> MonotonicTime {
-  if @earlier is none { @moved } else { @moved + @grace }
+  if @earlier is some(earlier) and earlier.until > @moved { earlier.until } else { @moved }
 }
 
 fn Model.go(edit self, position: Position, now: MonotonicTime) {
@@ -130,12 +136,21 @@ fn Model.set_timing(edit self, made: MonotonicTime, timing: Timing?) {
 }
 
 fn Model.start(edit self, now: MonotonicTime) {
+  before = copy self
+  @ignore_holds()
+  @begin_scan(now)
+  if @screen == before.screen { @earlier = before.earlier }
+}
+
+fn Model.begin_scan(edit self, now: MonotonicTime) {
   var position = Position {}
+  @screen = ""
   if not @enabled.is_empty() {
     unused = @enabled.map(control => Control { ..control, uses: 0 })
     whole = node_for(layout.arrange(unused, @settings.layout), @enabled, @settings)
     nodes = if whole.inside.is_empty() { [whole] } else { whole.inside }
     position.levels.push(Level(nodes, 0, @settings.passes))
+    @screen = whole.outline()
   }
 
   @go(position, now)
@@ -151,15 +166,16 @@ fn Model.tick(edit self, now: MonotonicTime) {
     position.leave(@settings.passes)
     @go(position, now)
   } else {
-    earlier = (@position, @opens(), @highlight())
+    aim = Aim { position: @position, seen: @highlight() }
+    earlier = Earlier { aim, from: @opens(), until: now + (@settings.timing?.grace else 0s) }
     @position.step(@settings.passes)
-    (@moved, @earlier, @grace, @changes) = (now, earlier, @settings.timing?.grace else 0s, [])
+    (@moved, @earlier, @changes) = (now, earlier, [])
   }
 }
 
 fn Model.aim(self, made: MonotonicTime) -> Aim {
   if made >= @opens() { return Aim { position: @position, seen: @highlight() } }
-  if @earlier is some((position, from, seen)) and made >= from { return Aim { position, seen } }
+  if @earlier is some(earlier) and earlier.from <= made < earlier.until { return earlier.aim }
   Aim { position: Position {}, seen: :nothing }
 }
 
@@ -194,7 +210,7 @@ fn Model.take_effect(edit self, aim: Aim, made: MonotonicTime, switch: Switch) -
   var position = copy aim.position
   node = position.node() else {
     if @position.levels.is_empty() and switch is not :back {
-      @start(made)
+      @begin_scan(made)
       if not @enabled.is_empty() { @presses.push(made) }
     }
 
@@ -234,6 +250,7 @@ const starting = 5
 const stopping = 6
 const repeating_the_timing = 7
 const giving_a_bad_timing = 8
+const starting_with_an_old_stamp = 9
 
 test "a scanner agrees with the model" (setup: Setup, events: List<(Interruption, Pause, Event)>) {
   compare(
@@ -256,14 +273,30 @@ test "a scanner agrees with the model when switches are held" (
   compare(setup, actions)
 }
 
+// The pauses are short, so that several calls fall in one grace period.
+test "a scanner agrees with the model when the caller keeps restarting it" (
+  setup: Setup,
+  actions: List<(Bool?, Pause, Action)>,
+) {
+  compare(setup, actions.map(((is_stale, pause, action)) => {
+    interruption: Interruption = match is_stale {
+      none => 0
+      some(false) => starting
+      some(true) => starting_with_an_old_stamp
+    }
+
+    (interruption, Pause(pause % 6), action)
+  }))
+}
+
 fn compare(setup: Setup, actions: [(Interruption, Pause, Action)]) {
   var person = setup.person()
   var model = Model { settings: person.settings, enabled: person.enabled() }
   for (interruption, pause, action) in actions {
-    if interruption == starting {
-      model.ignore_holds()
-      model.start(person.now)
-      expect person.scanner.start(person.now) == model.outcome()
+    if interruption == starting or interruption == starting_with_an_old_stamp {
+      made = person.stamp(if interruption == starting { none } else { pause })
+      model.start(made)
+      expect person.scanner.start(made) == model.outcome()
     } else if interruption == stopping {
       model.ignore_holds()
       model.go(Position {}, model.moved)
