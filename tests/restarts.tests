@@ -58,6 +58,55 @@ test "a press that waited in a queue during a restart still gets the item just l
   expect scanner.press(ms(each(6900, 7100))) == chose("c")
 }
 
+test "a new screen ignores a press or hold that begins in the grace of its start" {
+  var scanner = started("abc")
+  _ = scanner.update(grid("xyz"))
+  waiting = lit("x", 2200)
+  switch = each(Switch.all)
+  expect scanner.start(ms(700)) == waiting
+  expect scanner.press(ms(each(700, 701, 849)), switch) == waiting
+  if each(false, true) {
+    expect scanner.down(ms(800), switch) == waiting
+    expect scanner.up(ms(1000), switch) == waiting
+  } else {
+    expect scanner.press(ms(850)) == chose("x")
+  }
+}
+
+test "a restart's own grace goes on after that of the item just left" {
+  var scanner = run_out("abc/def")
+  _ = scanner.start(ms(5020))
+  expect scanner.press(ms(each(5150, 5160, 5169))) == lit("abc", 6520)
+}
+
+test "a late press does nothing once other controls, groups or order have been started" {
+  (picture, first) = each(("bca", "b"), ("ab/c", "ab"), ("ac", "a"), ("abcd", "a"))
+  var scanner = run_out("abc")
+  _ = scanner.update(grid(picture))
+  expect scanner.start(ms(7000)) == lit(first, 8500)
+  expect scanner.press(ms(7050)) == lit(first, 8500)
+}
+
+test "a scan has no grace of its own if a press starts it, or there's no timer" {
+  var scanner = Scanner(grid("abc"))
+  _ = scanner.press(ms(0))
+  expect scanner.press(ms(0)) == chose("a")
+  scanner = started("abc", Settings { timing: none })
+  expect scanner.press(ms(0)) == chose("a")
+}
+
+test "a start's grace ends at a stop, or a press that takes effect" {
+  var scanner = run_out("abc/def")
+  _ = scanner.start(ms(5020))
+  if each(false, true) {
+    _ = scanner.stop()
+    expect scanner.press(ms(5160)) == lit("abc", 6660)
+  } else {
+    _ = scanner.press(ms(5050))
+    expect scanner.press(ms(5160)) == chose("d")
+  }
+}
+
 test "restarts of the same screen make no difference to any late press or hold" (
   setup: Setup,
   pace: Pace,
