@@ -1,7 +1,7 @@
 // What a start by the caller does to the presses and holds around it.
 import switchscan { Scanner, Settings, Switch }
 import ../scan/helpers as screens { grid, ms, used }
-import ./helpers { Input, Pace, Pause, Setup }
+import ./helpers { Input, Pace, Pause, Setup, Step }
 import ./outcomes { chose, lit }
 
 const plain = Settings { order: :by_position }
@@ -136,4 +136,33 @@ test "restarts of the same screen make no difference to any late press or hold" 
   }
 
   expect restarted.strike(delay, switch, extra) == steady.strike(delay, switch, extra)
+}
+
+test "nothing that begins in the grace of a start has any effect, if no item was just left" (
+  setup: Setup,
+  pace: Pace,
+  steps: List<Step>,
+  slider: List<Pace?>,
+  late: Pause,
+  switch: Switch,
+  length: Pause,
+) {
+  if pace.grace == 0 { return }
+  var person = setup.person()
+  person.settle_after(steps)
+  _ = person.act(0, :retime(pace, none))
+
+  // Either the last grace period is over, or it has just begun but the screen is new.
+  if each(false, true) {
+    person.pass()
+    for edit control in person.controls { control.id += " again" }
+    _ = person.scanner.update(person.controls)
+  }
+
+  _ = person.scanner.start(person.now)
+  for position in slider { _ = person.act(0, :retime(position, none)) }
+  waiting = person.act(late % pace.grace, :input(:tick))
+  expect person.scanner.press(person.now, switch) == waiting
+  expect person.perform(0, :down(switch, none)) == waiting
+  expect person.perform(length, :up(switch, none)) == waiting
 }
