@@ -21,6 +21,7 @@
 9. Rules 1 and 2 hold whatever my least hold, quiet time and back hold are.
 10. Changing the speed never moves the highlight, or activates anything.
 11. A change of speed that's refused leaves everything as it was.
+12. Nothing that I begin within the grace of a caller's start is taken for the item that it lit.
 
 ## Other rules
 - A control starts a new row if its top is below the middle of any control in the current row.
@@ -37,7 +38,10 @@
   left.
 - A late tick moves the highlight one step, and the next item gets its full time. Until that tick, a
   press is for the item that's still lit.
-- Only a move by the timer starts a grace period. A move by a second switch doesn't.
+- A move by the timer begins a grace period, and so does every `start` by the caller, even one that
+  finds nothing to scan. A move by a switch doesn't, and nor does a scan that a press starts.
+- A press or hold of any switch that begins in the grace of a `start` is ignored whole, unless it's
+  for the item just left. That grace doesn't put off the deadline.
 - The grace period includes the moment of the move, but not its own end. It applies to every switch,
   and carries over backing out and the end of a scan. A press that takes effect ends it.
 - A grace period outlasts a `start` of the same screen, to its own end. That's one with the same
@@ -100,8 +104,8 @@
   from the later of those. One in quiet time counts from the end of that.
 - Between scans, a change starts nothing. Giving the timing that's in force changes nothing.
 - A timing that a new scanner would refuse is refused, for the same reason.
-- A grace period has the length that was in force at its move. A change doesn't shorten, lengthen or
-  reopen it, even a change to no timer.
+- A grace period has the length that was in force when it began. A change doesn't shorten, lengthen
+  or reopen it, even a change to no timer.
 - A hold keeps its aim and its back hold through a change. If it turns out to have no effect, the
   lit item's turn is counted from the change.
 - A change isn't a move. A press that's stamped before it, but passed afterward, is for the same

@@ -62,6 +62,8 @@ pub type Scanner {
   retimed: MonotonicTime? = none,
   // The item that the timer just moved on from. It may be in a group, or a scan, that has ended.
   left: Turn? = none,
+  // The grace period that the caller's `start` began, in which nobody has taken in what it lit.
+  start_grace: Span? = none,
   // When the latest quiet time ends.
   quiet_end: MonotonicTime = MonotonicTime.distant_past(),
   // The switches that are down, and the one hold among them that isn't ignored.
@@ -110,6 +112,10 @@ type Turn {
   // Whether it had any control to light when its turn ended.
   was_lit: Bool,
 }
+
+type Span { from: MonotonicTime, until: MonotonicTime }
+
+fn Span.has(self, time: MonotonicTime) -> Bool { @from <= time < @until }
 
 // The highlight stands still during a hold, so the time of its down says which item it's aimed at.
 type Hold {
@@ -235,8 +241,9 @@ pub fn Scanner.set_timing(edit self, now: MonotonicTime, timing: Timing?) -> Out
   @outcome()
 }
 
-// Begins a new scan, in place of any that's under way. Any hold is ignored from then on. If the
-// screen is the same, a late press is still for the item just left.
+// Begins a new scan, in place of any that's under way, and a grace period in which presses are
+// ignored. If the screen is the same, any earlier grace period goes on, so a late press is still
+// for the item just left. Any hold is ignored from then on.
 pub fn Scanner.start(edit self, now: MonotonicTime) -> Outcome {
   claim result.highlight == @highlight() and result.deadline == @deadline()
   claim result.activated is none
@@ -244,9 +251,18 @@ pub fn Scanner.start(edit self, now: MonotonicTime) -> Outcome {
   claim @since == max(now, old @since) and @retimed is none
   claim identical(@left, if (old self).is_screen_unchanged() { old @left } else { none })
 
-  left = if @is_screen_unchanged() { @left } else { none }
   @hold = none
-  @move_to(@plan.map(whole => Cursor(whole)), now, left)
+  if not @is_screen_unchanged() { @move_to(none, now) }
+  (@cursor, @since, @retimed) = (@plan.map(whole => Cursor(whole)), max(now, @since), none)
+
+  // An earlier start's grace period may be the longer one, if the speed has changed since.
+  until = @since + (@settings.timing?.grace else 0s)
+  @start_grace = if @start_grace is some(earlier) and earlier.has(@since) {
+    Span { from: earlier.from, until: max(earlier.until, until) }
+  } else {
+    Span { from: @since, until }
+  }
+
   @outcome()
 }
 
@@ -305,11 +321,12 @@ pub fn Scanner.tick(edit self, now: MonotonicTime) -> Outcome {
 }
 
 // Handles a press that was made at `now`, for a caller who can't see a switch come up. Between
-// scans, any switch but `back` starts one. It's ignored during a hold or quiet time.
+// scans, any switch but `back` starts one. It's ignored during a hold, quiet time or the grace
+// period of a `start`.
 pub fn Scanner.press(edit self, now: MonotonicTime, switch: Switch = :select) -> Outcome {
   claim result.highlight == @highlight() and result.deadline == @deadline()
 
-  spec is_heard = old @hold is none and now >= old @quiet_end
+  spec is_heard = old @hold is none and now >= old @quiet_end and not (old self).is_too_soon(now)
   claim if not is_heard { identical(self, old self) and result.activated is none }
 
   // Once any grace period is over, selecting activates just the control that's lit.
@@ -358,7 +375,7 @@ pub fn Scanner.press(edit self, now: MonotonicTime, switch: Switch = :select) ->
 }
 
 // Reports that a switch went down at `now`. That begins a hold, which is aimed at the item that a
-// press would be for, and stops the timer. A hold that begins during another, or in quiet time, is
+// press would be for, and stops the timer. A hold that begins when a press would be ignored is
 // ignored whole. Key repeat changes nothing.
 pub fn Scanner.down(edit self, now: MonotonicTime, switch: Switch = :select) -> Outcome {
   claim result.highlight == @highlight() and result.deadline == @deadline()
@@ -368,7 +385,10 @@ pub fn Scanner.down(edit self, now: MonotonicTime, switch: Switch = :select) -> 
     other == switch or @held.has(other) == (old @held).has(other)
   }
 
-  claim if (old @held).has(switch) or old @hold is not none or now < @quiet_end {
+  claim if (old @held).has(switch)
+      or old @hold is not none
+      or now < @quiet_end
+      or @is_too_soon(now) {
     identical(@hold, old @hold)
   } else {
     @hold is some(hold) and hold.switch == switch and hold.down == now and hold.stage is :aiming
@@ -546,7 +566,7 @@ fn Scanner.offers(self, item: Item) -> Bool {
 
 // Whether a new scan would go through the same controls as the last, in the same groups and order.
 fn Scanner.is_screen_unchanged(self) -> Bool {
-  last = (@left?.cursor else @cursor) else return false
+  last = (@left?.cursor else @cursor) else return @plan is none
   @plan is some(whole) and last.whole().has_same_order(Cursor(whole).whole())
 }
 
@@ -568,7 +588,14 @@ fn Scanner.is_late_for_dark_turn(self, time: MonotonicTime) -> Bool {
 }
 
 // Whether a press or a hold that begins at this time counts.
-fn Scanner.is_listening(self, time: MonotonicTime) -> Bool { @hold is none and time >= @quiet_end }
+fn Scanner.is_listening(self, time: MonotonicTime) -> Bool {
+  @hold is none and time >= @quiet_end and not @is_too_soon(time)
+}
+
+// Whether this time is in the grace period of a `start`, and isn't for the item just left.
+fn Scanner.is_too_soon(self, time: MonotonicTime) -> Bool {
+  @start_grace is some(span) and span.has(time) and @aimed_at(time) is none
+}
 
 // The time from which a turn is counted. That's its start, or else the latest change of speed in
 // it, unless the turn would then be over by the end of the grace period.
@@ -586,7 +613,10 @@ spec fn Scanner.is_released(self) -> Bool {
 // When the lit item's turn began, or began again at a new speed.
 fn Scanner.timed_from(self) -> MonotonicTime { @retimed else @since }
 
-fn Scanner.grace_end(self) -> MonotonicTime { max(@since, @left?.until else @since) }
+// When presses begin to count for the lit item.
+fn Scanner.grace_end(self) -> MonotonicTime {
+  max(@since, max(@left?.until else @since, @start_grace?.until else @since))
+}
 
 fn Scanner.move_to(edit self, take cursor: Cursor?, now: MonotonicTime, take left: Turn? = none) {
   proved require if cursor is some(here) and left is some(turn) {
@@ -596,6 +626,7 @@ fn Scanner.move_to(edit self, take cursor: Cursor?, now: MonotonicTime, take lef
   // A press may have waited in a queue while the timer moved. Its turn mustn't date from before
   // that, or the presses behind it would choose an item that nobody had seen.
   (@cursor, @since, @retimed, @left) = (cursor, max(now, @since), none, left)
+  @start_grace = none
 }
 
 fn Scanner.begin_quiet_time(edit self, now: MonotonicTime) {

@@ -103,6 +103,11 @@ test "the longest times and the most passes work too" {
   timing = Timing { dwell: forever, first_pause: forever, grace: forever - 1us }
   var scanner = started("ab/cd", Settings { timing, passes: Int.max_value() })
   expect scanner.deadline() == MonotonicTime.distant_future()
+
+  // That start's grace is all but endless, and a scan that a press starts has none.
+  expect scanner.press(ms(0), :next).lit() == "ab"
+  _ = scanner.stop()
+  expect scanner.press(ms(0)).deadline == MonotonicTime.distant_future()
   expect scanner.press(ms(1), :next).lit() == "cd" and scanner.press(ms(2), :next).lit() == "ab"
   expect scanner.press(ms(3)).lit() == "a" and scanner.press(ms(4)).activated == "a"
 }
@@ -183,7 +188,8 @@ test "after a time from the future, a scan waits for the clock to catch up" {
   _ = scanner.stop()
   waiting = Outcome { highlight: :control("a"), activated: none, deadline: ms(61_500) }
   expect scanner.start(ms(0)) == waiting and scanner.press(ms(500)) == waiting
-  expect scanner.press(ms(60_000)).activated == "a"
+  expect scanner.press(ms(60_149)) == waiting
+  expect scanner.press(ms(60_150)).activated == "a"
 }
 
 test "two switches need no timer, and have no grace period" {
@@ -211,7 +217,7 @@ test "a second switch can hurry the timer" {
 test "the back switch leaves a group, then ends the scan, and doesn't start one" {
   var scanner = started("ab/cd")
   switches: List<Switch> = [:select, :back, :back, :back]
-  expect switches.map(switch => scanner.press(ms(0), switch).lit()) == ["a", "ab", "", ""]
+  expect switches.map(switch => scanner.press(ms(150), switch).lit()) == ["a", "ab", "", ""]
 }
 
 test "a late press of the back switch doesn't leave two groups" {
@@ -231,7 +237,7 @@ test "frequent choices come first, unless the person wants a fixed order" {
 // Everything that's lit in a new scan, until the highlight has been once round the outermost group.
 fn Scanner.first_pass(edit self) -> Text {
   var seen: List<Text> = [@start(ms(0)).lit()]
-  while @press(ms(0), :next).lit() != seen[0] { seen.push(@outcome().lit()) }
+  while @press(ms(150), :next).lit() != seen[0] { seen.push(@outcome().lit()) }
   seen.join(" ")
 }
 

@@ -211,6 +211,12 @@ pub fn Person.settle_after(edit self, steps: [Step]) {
   @is_holding = true
 }
 
+// The caller starts a scan, and the person waits until a press is sure to be for what's lit.
+pub fn Person.watch_start(edit self) {
+  _ = @scanner.start(@now)
+  @wait_until_clear()
+}
+
 // Waits for any grace period and quiet time to be over.
 fn Person.wait_until_clear(edit self) { @now = max(@now + @grace(), max(@ready, @caught_up)) }
 

@@ -160,12 +160,12 @@ test "between scans, a long hold starts no scan and no quiet time" {
 
 test "a long hold that's a little late doesn't leave two groups" {
   var scanner = started(Settings { ..careful, passes: 1 })
-  _ = scanner.press(ms(0))
-  for due in [1800, 2800] { _ = scanner.tick(ms(due)) }
-  expect scanner.tick(ms(3800)) == lit("abc", 5300)
-  _ = scanner.down(ms(3900))
-  if each(false, true) { expect scanner.tick(ms(5900)) == lit("abc", none) }
-  expect scanner.up(ms(6000)) == lit("abc", 7800)
+  _ = scanner.press(ms(200))
+  for due in [2000, 3000] { _ = scanner.tick(ms(due)) }
+  expect scanner.tick(ms(4000)) == lit("abc", 5500)
+  _ = scanner.down(ms(4100))
+  if each(false, true) { expect scanner.tick(ms(6100)) == lit("abc", none) }
+  expect scanner.up(ms(6200)) == lit("abc", 8000)
 }
 
 test "the back hold needs no timer, and is only for select" {
@@ -198,7 +198,7 @@ test "6: a hold is ignored once the caller starts a scan" {
   var scanner = in_top_row()
   _ = scanner.down(ms(2500))
   expect scanner.start(ms(2600)) == lit("abc", 4100)
-  expect scanner.down(ms(2650)) == lit("abc", 4100)
+  expect scanner.down(ms(each(2650, 2800))) == lit("abc", 4100)
   expect scanner.up(ms(2900)) == lit("abc", 4100)
 }
 
@@ -252,8 +252,8 @@ test "the longest hold settings work too" {
   forever = Duration.from_ms(Int.max_value())
   var scanner = started(Settings { least_hold: 24h, quiet_time: forever, back_hold: forever })
   end = MonotonicTime.distant_future()
-  expect scanner.down(ms(0)).deadline == end
-  expect scanner.up(ms(0) + 24h) == Outcome { ..lit("a", none), deadline: end }
+  expect scanner.down(ms(150)).deadline == end
+  expect scanner.up(ms(150) + 24h) == Outcome { ..lit("a", none), deadline: end }
   expect scanner.press(end) == chose("a")
 }
 
@@ -294,8 +294,8 @@ test "an up that's stamped before its down counts as stamped at the down" {
 
 test "8: by default, any hold is a press" {
   var scanner = started(Settings { order: :by_position })
-  expect scanner.down(ms(100)) == lit("abc", none)
-  expect scanner.up(ms(100)) == lit("a", 1600)
+  expect scanner.down(ms(200)) == lit("abc", none)
+  expect scanner.up(ms(200)) == lit("a", 1700)
 }
 
 test "8: bad settings are refused, with or without a timer" {

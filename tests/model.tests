@@ -72,6 +72,8 @@ type Model {
   // The groups and the order of the latest scan, written out.
   screen: Text = "",
   earlier: Earlier? = none,
+  // The grace periods of the caller's latest starts, unless they were cut short.
+  starts: List<(MonotonicTime, MonotonicTime)> = [],
   // The stamp of each change of speed since the last move.
   changes: List<MonotonicTime> = [],
   // The stamp of every press that took effect.
@@ -117,17 +119,24 @@ fn Model.quiet_ends(self) -> List<MonotonicTime> {
 
 fn Model.is_quiet(self, time: MonotonicTime) -> Bool { @quiet_ends().any(end => time < end) }
 
+fn Model.ignores(self, made: MonotonicTime) -> Bool {
+  is_in_a_start = @starts.any(((from, until)) => from <= made < until)
+  @is_quiet(made) or @is_held() or (is_in_a_start and @aim(made).position.levels.is_empty())
+}
+
 fn Model.outcome(self, activated: Text? = none) -> Outcome {
   Outcome { highlight: @highlight(), activated, deadline: @deadline() }
 }
 
 // The time from which presses are for the lit item.
 fn Model.opens(self) -> MonotonicTime {
-  if @earlier is some(earlier) and earlier.until > @moved { earlier.until } else { @moved }
+  var ends = @starts.map(((_, until)) => until)
+  if @earlier is some(earlier) { ends.push(earlier.until) }
+  ends.filter(end => end > @moved).max() else @moved
 }
 
 fn Model.go(edit self, position: Position, now: MonotonicTime) {
-  (@position, @moved, @earlier, @changes) = (position, max(@moved, now), none, [])
+  (@position, @moved, @earlier, @starts, @changes) = (position, max(@moved, now), none, [], [])
 }
 
 fn Model.set_timing(edit self, made: MonotonicTime, timing: Timing?) {
@@ -139,7 +148,9 @@ fn Model.start(edit self, now: MonotonicTime) {
   before = copy self
   @ignore_holds()
   @begin_scan(now)
-  if @screen == before.screen { @earlier = before.earlier }
+  if @screen == before.screen { (@earlier, @starts) = (before.earlier, before.starts) }
+  if @starts.all(((_, until)) => until <= @moved) { @starts.clear() }
+  if @settings.timing is some(timing) { @starts.push((@moved, @moved + timing.grace)) }
 }
 
 fn Model.begin_scan(edit self, now: MonotonicTime) {
@@ -169,7 +180,7 @@ fn Model.tick(edit self, now: MonotonicTime) {
     aim = Aim { position: @position, seen: @highlight() }
     earlier = Earlier { aim, from: @opens(), until: now + (@settings.timing?.grace else 0s) }
     @position.step(@settings.passes)
-    (@moved, @earlier, @changes) = (now, earlier, [])
+    (@moved, @earlier, @starts, @changes) = (now, earlier, [], [])
   }
 }
 
@@ -181,7 +192,7 @@ fn Model.aim(self, made: MonotonicTime) -> Aim {
 
 // These return the control that's activated.
 fn Model.press(edit self, made: MonotonicTime, switch: Switch) -> Text? {
-  if @is_quiet(made) or @is_held() { none } else { @take_effect(@aim(made), made, switch) }
+  if @ignores(made) { none } else { @take_effect(@aim(made), made, switch) }
 }
 
 fn Model.up(edit self, made: MonotonicTime, switch: Switch) -> Text? {
@@ -236,8 +247,7 @@ fn Model.take_effect(edit self, aim: Aim, made: MonotonicTime, switch: Switch) -
 
 fn Model.down(edit self, made: MonotonicTime, switch: Switch) {
   if @holds.any(hold => hold.switch == switch) { return }
-  is_ignored = @is_quiet(made) or @is_held()
-  @holds.push(Hold { switch, down: made, aim: @aim(made), is_ignored })
+  @holds.push(Hold { switch, down: made, aim: @aim(made), is_ignored: @ignores(made) })
 }
 
 fn Model.ignore_holds(edit self) {

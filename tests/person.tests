@@ -169,7 +169,7 @@ test "a long hold leaves the group that a short one entered, and goes no further
     Setup { ..setup, grip: Grip { ..grip, back_margin: grip.back_margin else 0 } }.person()
   back_hold = person.settings.back_hold else panic("it was just set")
   person.settle_after(steps)
-  if not person.scanner.is_scanning() { _ = person.scanner.start(person.now) }
+  if not person.scanner.is_scanning() { person.watch_start() }
   group = person.scanner.highlight()
   if group is not :group(_) { return }
 
@@ -188,7 +188,7 @@ test "a hold activates only the control that was lit at its down, and only once"
 ) {
   var person = setup.person()
   person.settle_after(steps)
-  if not person.scanner.is_scanning() { _ = person.scanner.start(person.now) }
+  if not person.scanner.is_scanning() { person.watch_start() }
   seen = person.scanner.down(person.now).highlight
   for (pause, event) in during { expect person.act(pause, event).activated is none }
 
@@ -205,7 +205,7 @@ test "a tremor of brushes, or of holds that begin in quiet time, changes nothing
 ) {
   var person = setup.person()
   person.settle_after(steps)
-  _ = person.scanner.start(person.now)
+  person.watch_start()
   before = person.scanner.press(person.now, :next)
   quiet_end = person.now + person.settings.quiet_time
   if person.enabled().is_empty() { return }

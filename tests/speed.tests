@@ -78,7 +78,7 @@ test "a change after a missed deadline still gives a full turn" {
 
 test "a group that was just left gets the new first pause" {
   var scanner = started()
-  for switch in [Switch.next, Switch.select, Switch.back] { _ = scanner.press(ms(100), switch) }
+  for switch in [Switch.next, Switch.select, Switch.back] { _ = scanner.press(ms(200), switch) }
   expect scanner.set_timing(ms(700), slow) == lit("def", 3500)
 }
 
