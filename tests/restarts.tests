@@ -107,6 +107,47 @@ test "a start's grace ends at a stop, or a press that takes effect" {
   }
 }
 
+// A hold of select from 200 has just ended the scan, at 2200, and the switch is still down.
+fn backed_out(quiet_time: Duration = 300ms) -> Scanner {
+  var scanner = started("abc", Settings { ..plain, quiet_time, back_hold: 2s })
+  _ = scanner.down(ms(200))
+  expect scanner.tick(ms(2200)) == lit("", none)
+  scanner
+}
+
+test "a hold that has backed out outlasts a start, so its bounce activates nothing" {
+  var scanner = backed_out()
+  expect scanner.start(ms(2200)) == lit("a", none)
+  expect scanner.up(ms(2500)) == lit("a", 4300)
+  expect scanner.down(ms(2505)) == lit("a", 4300) and scanner.up(ms(2510)) == lit("a", 4300)
+  expect scanner.press(ms(2800)) == chose("a")
+}
+
+test "a hold that has backed out outlasts a stop, so its bounce starts no scan" {
+  var scanner = backed_out()
+  _ = scanner.stop()
+  expect scanner.press(ms(2400)) == lit("", none) and scanner.up(ms(2500)) == lit("", none)
+  expect scanner.press(ms(2799)) == lit("", none)
+  expect scanner.press(ms(2800)) == lit("a", 4600)
+}
+
+test "the up of a hold that has backed out doesn't cut short the grace of a start" {
+  var scanner = backed_out(quiet_time: 0s)
+  _ = scanner.start(ms(2200))
+  expect scanner.up(ms(2250)) == lit("a", 3750)
+  expect scanner.press(ms(2349)) == lit("a", 3750)
+  expect scanner.press(ms(2350)) == chose("a")
+}
+
+test "a long hold is still cancelled if it has had no tick, or found no group to leave" {
+  var scanner = Scanner(grid("abc"), Settings { ..plain, quiet_time: 300ms, back_hold: 2s })
+  is_scanning = each(false, true)
+  if is_scanning { _ = scanner.start(ms(0)) }
+  _ = scanner.down(ms(200))
+  if not is_scanning { _ = scanner.tick(ms(2200)) }
+  expect scanner.start(ms(2300)) == lit("a", 3800) and scanner.up(ms(2500)) == lit("a", 3800)
+}
+
 test "restarts of the same screen make no difference to any late press or hold" (
   setup: Setup,
   pace: Pace,
