@@ -1,7 +1,7 @@
 // What a start by the caller does to the presses and holds around it.
 import switchscan { Scanner, Settings, Switch }
 import ../scan/helpers as screens { grid, ms, used }
-import ./helpers { Input, Pace, Pause, Setup, Step }
+import ./helpers { Event, Grip, Input, Pace, Pause, Setup, Step }
 import ./outcomes { chose, lit }
 
 const plain = Settings { order: :by_position }
@@ -206,4 +206,40 @@ test "nothing that begins in the grace of a start has any effect, if no item was
   expect person.scanner.press(person.now, switch) == waiting
   expect person.perform(0, :down(switch, none)) == waiting
   expect person.perform(length, :up(switch, none)) == waiting
+}
+
+type Meanwhile = start | stop | event(Event)
+
+test "whatever happens before a person who has backed out lets go, a bounce does nothing" (
+  setup: Setup,
+  grip: Grip,
+  steps: List<Step>,
+  meanwhile: List<(Pause, Meanwhile)>,
+  bounce: Pause,
+  switch: Switch,
+) {
+  var person =
+    Setup { ..setup, grip: Grip { ..grip, back_margin: grip.back_margin else 0 } }.person()
+  person.settle_after(steps)
+  if not person.scanner.is_scanning() { person.watch_start() }
+  if not person.scanner.is_scanning() { return }
+  _ = person.perform(0, :down(:select, none))
+  _ = person.act(0, :wait)
+
+  for (pause, call) in meanwhile {
+    outcome = match call {
+      :start => person.scanner.start(person.now)
+      :stop => person.scanner.stop()
+      :event(event) => person.act(pause, event)
+    }
+
+    expect outcome.activated is none and outcome.deadline is none
+  }
+
+  seen = person.scanner.highlight()
+  released = person.perform(0, :up(:select, none))
+  expect released.highlight == seen and released.activated is none
+  if grip.quiet_time == 0 { return }
+  expect person.perform(bounce % grip.quiet_time, :down(switch, none)) == released
+  expect person.perform(grip.least_hold, :up(switch, none)) == released
 }
