@@ -85,8 +85,10 @@
 - A press that's stamped before the latest quiet time began, but passed afterward, is in that quiet
   time too, unless the quiet time is zero.
 - Once a tick has backed out, that stands, even if the up is then stamped before the back hold.
-- A hold that begins in quiet time, or during another hold, is ignored whole. After `start` or
-  `stop` any hold is ignored, even one that has backed out, so its up begins no quiet time.
+- A hold that begins in quiet time, or during another hold, is ignored whole. So is one that's
+  under way at a `start` or `stop`, unless a tick has backed out for it.
+- A hold that has backed out outlasts `start` and `stop`. Whatever is lit waits with no deadline,
+  its turn dates from the up, and the up begins the quiet time. It doesn't end a start's grace.
 - An ignored hold doesn't stop the highlight, lengthen the quiet time, or block another switch or a
   single press.
 - Whether something came during a hold goes by the order of the calls, and not by their stamps.

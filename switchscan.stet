@@ -128,7 +128,7 @@ type Hold {
 
 type Stage =
   | aiming      // The hold has done nothing yet.
-  | backed_out  // A tick at the back hold left the group. The up begins that group's turn.
+  | backed_out  // A tick at the back hold left the group. The up begins the lit item's turn.
   | spent       // That tick found no group to leave.
 
 // Makes a scanner that rests until a press, or a call of `start`.
@@ -243,15 +243,16 @@ pub fn Scanner.set_timing(edit self, now: MonotonicTime, timing: Timing?) -> Out
 
 // Begins a new scan, in place of any that's under way, and a grace period in which presses are
 // ignored. If the screen is the same, any earlier grace period goes on, so a late press is still
-// for the item just left. Any hold is ignored from then on.
+// for the item just left. Any hold is ignored from then on, unless it has backed out.
 pub fn Scanner.start(edit self, now: MonotonicTime) -> Outcome {
   claim result.highlight == @highlight() and result.deadline == @deadline()
   claim result.activated is none
-  claim identical(@cursor, @plan.map(whole => Cursor(whole))) and @hold is none
+  claim identical(@cursor, @plan.map(whole => Cursor(whole)))
+  claim identical(@hold, if (old self).has_backed_out() { old @hold } else { none })
   claim @since == max(now, old @since) and @retimed is none
   claim identical(@left, if (old self).is_screen_unchanged() { old @left } else { none })
 
-  @hold = none
+  if not @has_backed_out() { @hold = none }
   if not @is_screen_unchanged() { @move_to(none, now) }
   (@cursor, @since, @retimed) = (@plan.map(whole => Cursor(whole)), max(now, @since), none)
 
@@ -266,12 +267,13 @@ pub fn Scanner.start(edit self, now: MonotonicTime) -> Outcome {
   @outcome()
 }
 
-// Ends the scan, and activates nothing. Any hold is ignored from then on.
+// Ends the scan, and activates nothing. Any hold is ignored from then on, unless it has backed out.
 pub fn Scanner.stop(edit self) -> Outcome {
   claim result == Outcome { highlight: :nothing, activated: none, deadline: none }
-  claim not @is_scanning() and @left is none and @hold is none
+  claim not @is_scanning() and @left is none and @start_grace is none
+  claim identical(@hold, if (old self).has_backed_out() { old @hold } else { none })
 
-  @hold = none
+  if not @has_backed_out() { @hold = none }
   @move_to(none, @since)
   @outcome()
 }
@@ -433,7 +435,8 @@ pub fn Scanner.up(edit self, now: MonotonicTime, switch: Switch = :select) -> Ou
       return @act(pressed, aimed: hold.down, was_dark: hold.was_dark, now: ended)
     }
     :backed_out => {
-      @move_to(@cursor, ended)
+      // This isn't a move, so the grace period of a `start` that came during the hold goes on.
+      (@since, @retimed) = (max(ended, @since), none)
       @begin_quiet_time(ended)
     }
     :spent => {}
@@ -586,6 +589,9 @@ fn Scanner.aimed_at(self, time: MonotonicTime) -> Cursor? {
 fn Scanner.is_late_for_dark_turn(self, time: MonotonicTime) -> Bool {
   time < @grace_end() and @left is some(turn) and not turn.was_lit
 }
+
+// Whether a tick has backed out for a hold whose switch is still down.
+fn Scanner.has_backed_out(self) -> Bool { @hold is some(hold) and hold.stage is :backed_out }
 
 // Whether a press or a hold that begins at this time counts.
 fn Scanner.is_listening(self, time: MonotonicTime) -> Bool {

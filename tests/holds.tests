@@ -177,13 +177,14 @@ test "the back hold needs no timer, and is only for select" {
   expect scanner.tick(ms(8000)) == lit("abc", none)
 }
 
-test "a hold that has backed out is ignored too once the caller starts a scan" {
+test "a hold that has backed out of a row goes on when the caller starts a scan" {
   var scanner = in_top_row()
   _ = scanner.down(ms(2500))
   _ = scanner.tick(ms(4500))
-  expect scanner.start(ms(4600)) == lit("abc", 6100)
-  expect scanner.up(ms(5000)) == lit("abc", 6100)
-  expect scanner.press(ms(5000)) == lit("a", 6800)
+  expect scanner.start(ms(4600)) == lit("abc", none)
+  expect scanner.up(ms(5000)) == lit("abc", 6800)
+  expect scanner.press(ms(5299)) == lit("abc", 6800)
+  expect scanner.press(ms(5300)) == lit("a", 7100)
 }
 
 test "6: a control that's disabled during a hold isn't activated" {

@@ -251,7 +251,9 @@ fn Model.down(edit self, made: MonotonicTime, switch: Switch) {
 }
 
 fn Model.ignore_holds(edit self) {
-  for edit hold in @holds { hold.is_ignored = true }
+  for edit hold in @holds {
+    if hold.went_back != true { hold.is_ignored = true }
+  }
 }
 
 // What the program does of its own accord before an event. Mostly it's nothing, so that scans last.
