@@ -127,13 +127,64 @@ test "a turn that the grace period would swallow is counted from the end of that
   expect scanner.press(ms(pressed)).highlight == :control(expected)
 }
 
-test "a turn that outlasts the grace period is counted from the change" {
+test "a turn that would outlast the grace period is counted from the end of that too" {
+  (pressed, expected) = each((3199, lit("a", 3699)), (3599, lit("d", 4099)))
   var scanner = in_slow_grace()
   if each(false, true) {
     _ = scanner.set_timing(ms(2800), Timing { ..fast, dwell: 100ms })
   }
 
-  expect scanner.set_timing(ms(2801), fast) == lit("def", 3201)
+  expect scanner.set_timing(ms(2801), fast) == lit("def", 3600)
+  expect scanner.tick(ms(pressed)) == lit("def", 3600)
+  expect scanner.press(ms(pressed)) == expected
+}
+
+test "a change after the grace period is counted from the change" {
+  var scanner = in_slow_grace()
+  expect scanner.set_timing(ms(3300), fast) == lit("def", 3700)
+  expect scanner.start(ms(3300)) == lit("abc", 3800)
+}
+
+test "a change in the grace of a start is counted from the end of that, or of quiet time" {
+  (quiet_time, deadline) = each((0s, 3450), (300ms, 3600))
+  var scanner = started(Settings { ..plain, quiet_time })
+  _ = scanner.press(ms(500))
+  _ = scanner.start(ms(500))
+  expect scanner.set_timing(ms(510), slow) == lit("abc", deadline)
+}
+
+test "a scan that's started in the grace period of a change gets a full turn" {
+  // A new screen ends that period, so only the start's own grace is left.
+  (picture, first, opens) = each(("abc/def", "abc", 3200), ("xyz", "x", 2950))
+  var scanner = in_slow_grace()
+  _ = scanner.set_timing(ms(2801), fast)
+  _ = scanner.update(grid(picture))
+  expect scanner.start(ms(2900)) == lit(first, opens + 500)
+}
+
+test "a restart's deadline is put off only until the grace period of the change is over" {
+  var scanner = in_slow_grace()
+  _ = scanner.set_timing(ms(2801), fast)
+  for (now, deadline) in [(2900, 3700), (3190, 3740), (3200, 3700)] {
+    expect scanner.start(ms(now)) == lit("abc", deadline)
+  }
+}
+
+test "the grace of a slow start outlasts a fast restart" {
+  var scanner = started(Settings { ..plain, timing: slow })
+  _ = scanner.set_timing(ms(10), fast)
+  expect scanner.start(ms(20)) == lit("abc", 900)
+  expect scanner.press(ms(399)) == lit("abc", 900)
+  expect scanner.press(ms(400)) == lit("a", 900)
+}
+
+test "letting go of a long hold doesn't take away the full turn that a change gave" {
+  var scanner = started(Settings { ..plain, timing: slow, back_hold: 2s })
+  _ = scanner.down(ms(500))
+  _ = scanner.tick(ms(2500))
+  _ = scanner.start(ms(2500))
+  _ = scanner.set_timing(ms(2510), fast)
+  expect scanner.up(ms(2520)) == lit("abc", 3400)
 }
 
 test "a press that's passed after a later change still counts, from its own stamp" {
