@@ -270,6 +270,41 @@ test "whatever a slider does in a grace period, the last item or the lit one can
   expect person.scanner.press(pressed).activated == expected
 }
 
+type Adjustment = slide(Pace) | restart
+
+test "after a change of speed in a grace period, the lit item can be chosen for a full turn" (
+  pace: Pace,
+  changed: Pace,
+  later: List<(Pause, Adjustment)>,
+) {
+  if pace.grace == 0 or changed == pace { return }
+  var person = Person(grid("abc"), Settings { timing: pace.timing(), passes: 1 })
+  _ = person.scanner.start(person.now)
+  for _ in 0..each(0..4) { person.pass() }
+
+  began = person.now
+  _ = person.act(0, :retime(changed, none))
+  for (pause, adjustment) in later {
+    person.now = max(person.now, began + pause % pace.grace * 1ms)
+    _ = match adjustment {
+      :slide(position) => person.act(0, :retime(position, none))
+      :restart => person.scanner.start(person.now)
+    }
+  }
+
+  if each(false, true) {
+    _ = person.scanner.update(grid("xyz"))
+    _ = person.scanner.start(person.now)
+  }
+
+  :control(id) = person.scanner.highlight() else return
+  timing = person.settings.timing else panic("every pace has a timer")
+  due = person.scanner.deadline() else panic("a control is lit")
+  from = due - timing.dwell - if id is "a" | "x" { timing.first_pause } else { 0s }
+  expect from >= person.now
+  expect person.scanner.press(each(from, due - 1us)).activated == id
+}
+
 test "every key of a full keyboard can be chosen, on time or late" {
   keys = List.filled_by(49, i => Key {
     x: i % 7,
