@@ -1,11 +1,10 @@
 # Notes
 
 ## Open questions about the spec
-- **What if a faster turn would be over before the grace period that's running is?** Say the timer
-  moves with a grace of 400ms, and the dwell is changed to 300ms at once. Counted from the change,
-  the lit item couldn't be chosen while it was lit, and the next move would cut the grace period
-  short. We assume that rules 1 and 5 come first, so that one turn is counted from the end of the
-  grace period. Any turn that outlasts the grace period is counted from the change.
+- **Should a restart cancel a hold that went down in the grace period just before it?** Say the scan
+  runs out at 7000, select goes down at 7010, and the caller restarts at 7020. Rule 5 would give it
+  the item just left, but the owner also says that any hold which hasn't backed out is cancelled. We
+  cancel it, so it does nothing. A caller who restarts straight after the tick never meets this.
 
 ## Rules that must always hold
 1. I can reach every enabled control.
@@ -22,6 +21,7 @@
 10. Changing the speed never moves the highlight, or activates anything.
 11. A change of speed that's refused leaves everything as it was.
 12. Nothing that I begin within the grace of a caller's start is taken for the item that it lit.
+13. A change of speed always leaves me a full turn in which to choose the lit item.
 
 ## Other rules
 - A control starts a new row if its top is below the middle of any control in the current row.
@@ -104,11 +104,14 @@
   on, and every later turn, move and scan uses the new timing.
 - A change that's stamped before the turn began, or before an earlier change in that turn, counts
   from the later of those. One in quiet time counts from the end of that.
+- After a change in a grace period, the turn is counted from when presses begin to count for the lit
+  item. So is the first turn of a scan that the caller starts in that period, even on a new screen,
+  where that's the end of the start's own grace.
 - Between scans, a change starts nothing. Giving the timing that's in force changes nothing.
 - A timing that a new scanner would refuse is refused, for the same reason.
 - A grace period has the length that was in force when it began. A change doesn't shorten, lengthen
   or reopen it, even a change to no timer.
 - A hold keeps its aim and its back hold through a change. If it turns out to have no effect, the
-  lit item's turn is counted from the change.
+  lit item has the turn that the change gave it.
 - A change isn't a move. A press that's stamped before it, but passed afterward, is for the same
   item as it would have been, and the turn that it begins dates from its stamp, at the new speed.

@@ -58,8 +58,8 @@ pub type Scanner {
   // Where the highlight is, and when it got there. Between scans there's no cursor.
   cursor: Cursor? = none,
   since: MonotonicTime = MonotonicTime.distant_past(),
-  // When the timing last changed, if that was after the highlight got there.
-  retimed: MonotonicTime? = none,
+  // The latest change of speed, if the lit item is owed a full turn for one.
+  retimed: SpeedChange? = none,
   // The item that the timer just moved on from. It may be in a group, or a scan, that has ended.
   left: Turn? = none,
   // The grace period that the caller's `start` began, in which nobody has taken in what it lit.
@@ -86,8 +86,15 @@ pub type Scanner {
   // No turn is backdated to a time when something else was lit.
   claim every pub method { @since >= old @since }
   // Only a change of speed begins a turn again, and never from before it began.
-  claim every pub method except [set_timing] { @retimed is none or @retimed == old @retimed }
-  claim if @retimed is some(changed) { changed >= @since }
+  claim every pub method except [set_timing] {
+    if @retimed is some(change) {
+      old @retimed is some(earlier) and (change.at == earlier.at or change.at == @since)
+    }
+  }
+  claim if @retimed is some(change) { change.at >= @since }
+  // A grace period is no longer than the one in the settings, unless they changed during it.
+  claim @grace_end() <= @since + (@settings.timing?.grace else 0s)
+    or (@retimed is some(change) and @grace_end() <= change.grace_end)
   // Only a press sets a quiet time, and it's never cut short.
   claim every pub method except [press, up] { @quiet_end == old @quiet_end }
   claim every pub method { @quiet_end >= old @quiet_end }
@@ -111,6 +118,13 @@ type Turn {
   until: MonotonicTime,
   // Whether it had any control to light when its turn ended.
   was_lit: Bool,
+}
+
+type SpeedChange {
+  // When it was made, or when the lit item's turn began if that's later.
+  at: MonotonicTime,
+  // The end of any grace period that it was made in.
+  grace_end: MonotonicTime,
 }
 
 type Span { from: MonotonicTime, until: MonotonicTime }
@@ -205,8 +219,8 @@ fn plan_for(all: [Control], chosen: Settings) -> Item? {
 }
 
 // Changes the speed, or with none turns the timer off. The item that's lit stays lit, and gets a
-// full turn at the new speed, counted from `now`. A grace period or a hold that's under way goes on
-// as it was. The timing that's already in force changes nothing.
+// full turn at the new speed, counted from `now` or the end of any grace period. That period, or a
+// hold that's under way, goes on as it was. The timing that's already in force changes nothing.
 pub fn Scanner.set_timing(edit self, now: MonotonicTime, timing: Timing?) -> Outcome
     fails BadSetting {
   // It's refused just when a new scanner would be, and for the same reason.
@@ -230,14 +244,17 @@ pub fn Scanner.set_timing(edit self, now: MonotonicTime, timing: Timing?) -> Out
   // The group, the pass, any grace period, quiet time or hold, and the next scan are as they were.
   claim identical(self, Scanner { ..old self, settings: @settings, retimed: @retimed })
   claim if succeeds and timing != old @settings.timing {
-    @retimed == max(now, old @retimed else @since)
+    @retimed is some(change)
+      and change.at == max(now, (old @retimed)?.at else @since)
+      and change.grace_end == @grace_end()
   }
 
   if timing == @settings.timing { return @outcome() }
 
   chosen = Settings { ..@settings, timing }
   if chosen.problem() is some(problem) { fail problem }
-  (@settings, @retimed) = (chosen, max(now, @timed_from()))
+  change = SpeedChange { at: max(now, @retimed?.at else @since), grace_end: @grace_end() }
+  (@settings, @retimed) = (chosen, change)
   @outcome()
 }
 
@@ -249,21 +266,32 @@ pub fn Scanner.start(edit self, now: MonotonicTime) -> Outcome {
   claim result.activated is none
   claim identical(@cursor, @plan.map(whole => Cursor(whole)))
   claim identical(@hold, if (old self).has_backed_out() { old @hold } else { none })
-  claim @since == max(now, old @since) and @retimed is none
+  claim @since == max(now, old @since)
+  claim @retimed?.at
+    == if old @retimed is some(change) and @since < change.grace_end { some(@since) } else { none }
   claim identical(@left, if (old self).is_screen_unchanged() { old @left } else { none })
 
-  if not @has_backed_out() { @hold = none }
-  if not @is_screen_unchanged() { @move_to(none, now) }
-  (@cursor, @since, @retimed) = (@plan.map(whole => Cursor(whole)), max(now, @since), none)
+  (began, is_restart) = (max(now, @since), @is_screen_unchanged())
 
   // An earlier start's grace period may be the longer one, if the speed has changed since.
-  until = @since + (@settings.timing?.grace else 0s)
-  @start_grace = if @start_grace is some(earlier) and earlier.has(@since) {
-    Span { from: earlier.from, until: max(earlier.until, until) }
-  } else {
-    Span { from: @since, until }
+  var grace = Span { from: began, until: began + (@settings.timing?.grace else 0s) }
+  if is_restart and @start_grace is some(earlier) and earlier.has(began) {
+    grace = Span { from: earlier.from, until: max(earlier.until, grace.until) }
   }
 
+  // A scan that's started in the grace period of a change of speed is owed a full turn too.
+  var retimed: SpeedChange? = none
+  if @retimed is some(change) and began < change.grace_end {
+    retimed = SpeedChange {
+      at: began,
+      grace_end: if is_restart { change.grace_end } else { began },
+    }
+  }
+
+  if not @has_backed_out() { @hold = none }
+  if not is_restart { @left = none }
+  (@cursor, @since) = (@plan.map(whole => Cursor(whole)), began)
+  (@start_grace, @retimed) = (grace, retimed)
   @outcome()
 }
 
@@ -436,7 +464,8 @@ pub fn Scanner.up(edit self, now: MonotonicTime, switch: Switch = :select) -> Ou
     }
     :backed_out => {
       // This isn't a move, so the grace period of a `start` that came during the hold goes on.
-      (@since, @retimed) = (max(ended, @since), none)
+      @since = max(ended, @since)
+      if edit @retimed is some(change) { change.at = @since }
       @begin_quiet_time(ended)
     }
     :spent => {}
@@ -530,9 +559,9 @@ pub fn Scanner.deadline(self) -> MonotonicTime? {
       and @cursor is some(here)
       and @settings.timing is some(pace) {
     if here.at == 0 or (here.at == here.first and here.passes_done == 0) {
-      due == @counted_from(pace.dwell, pace.first_pause) + pace.dwell + pace.first_pause
+      due == @counted_from() + pace.dwell + pace.first_pause
     } else {
-      due == @counted_from(pace.dwell, 0s) + pace.dwell
+      due == @counted_from() + pace.dwell
     }
   }
 
@@ -549,11 +578,8 @@ pub fn Scanner.deadline(self) -> MonotonicTime? {
   cursor = try @cursor
   timing = try @settings.timing
   pause = if cursor.is_at_first_item() { timing.first_pause } else { 0s }
-  due = max(@timed_from(), @quiet_end) + timing.dwell + pause
-
-  // After a change to a faster speed, the last item's grace period could take up the whole turn.
-  // Then nobody could choose this item while it was lit, and the move would cut that period short.
-  if due > @grace_end() { due } else { @grace_end() + timing.dwell + pause }
+  from = if @retimed is some(change) { max(change.at, @grace_end()) } else { @since }
+  max(from, @quiet_end) + timing.dwell + pause
 }
 
 // How many turns of the highlight a choice takes on average, for comparing layouts. It's none until
@@ -603,21 +629,16 @@ fn Scanner.is_too_soon(self, time: MonotonicTime) -> Bool {
   @start_grace is some(span) and span.has(time) and @aimed_at(time) is none
 }
 
-// The time from which a turn is counted. That's its start, or else the latest change of speed in
-// it, unless the turn would then be over by the end of the grace period.
-spec fn Scanner.counted_from(self, dwell: Duration, pause: Duration) -> MonotonicTime {
-  changed = @retimed else return max(@since, @quiet_end)
-  from = max(changed, @quiet_end)
-  if from + dwell + pause <= @grace_end() { @grace_end() } else { from }
+// The time from which a turn is counted. After a change of speed, that's once presses count for it.
+spec fn Scanner.counted_from(self) -> MonotonicTime {
+  change = @retimed else return max(@since, @quiet_end)
+  max(change.at, max(@grace_end(), @quiet_end))
 }
 
 // Whether every switch is up.
 spec fn Scanner.is_released(self) -> Bool {
   @hold is none and not (@held.has(:select) or @held.has(:next) or @held.has(:back))
 }
-
-// When the lit item's turn began, or began again at a new speed.
-fn Scanner.timed_from(self) -> MonotonicTime { @retimed else @since }
 
 // When presses begin to count for the lit item.
 fn Scanner.grace_end(self) -> MonotonicTime {

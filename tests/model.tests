@@ -74,8 +74,10 @@ type Model {
   earlier: Earlier? = none,
   // The grace periods of the caller's latest starts, unless they were cut short.
   starts: List<(MonotonicTime, MonotonicTime)> = [],
-  // The stamp of each change of speed since the last move.
+  // For each change of speed in this turn, its stamp and when presses began to count.
   changes: List<MonotonicTime> = [],
+  // The end of each grace period that was under way at a change, unless it was cut short.
+  changed_graces: List<MonotonicTime> = [],
   // The stamp of every press that took effect.
   presses: List<MonotonicTime> = [],
   // One for each switch that's down.
@@ -109,8 +111,7 @@ fn Model.deadline(self) -> MonotonicTime? {
   is_first = level.is_fresh or level.turns[0] == 0
   length = if is_first { timing.dwell + timing.first_pause } else { timing.dwell }
   from = (@quiet_ends() + @changes).filter(time => time > @moved).max() else @moved
-  is_swallowed = @opens() - from >= length
-  (if is_swallowed { @opens() } else { from }) + length
+  from + length
 }
 
 fn Model.quiet_ends(self) -> List<MonotonicTime> {
@@ -136,11 +137,14 @@ fn Model.opens(self) -> MonotonicTime {
 }
 
 fn Model.go(edit self, position: Position, now: MonotonicTime) {
-  (@position, @moved, @earlier, @starts, @changes) = (position, max(@moved, now), none, [], [])
+  (@position, @moved, @earlier) = (position, max(@moved, now), none)
+  (@starts, @changes, @changed_graces) = ([], [], [])
 }
 
 fn Model.set_timing(edit self, made: MonotonicTime, timing: Timing?) {
-  if timing != @settings.timing { @changes.push(made) }
+  if timing == @settings.timing { return }
+  @changes.extend([made, @opens()])
+  @changed_graces.push(@opens())
   @settings.timing = timing
 }
 
@@ -148,9 +152,13 @@ fn Model.start(edit self, now: MonotonicTime) {
   before = copy self
   @ignore_holds()
   @begin_scan(now)
-  if @screen == before.screen { (@earlier, @starts) = (before.earlier, before.starts) }
+  if @screen == before.screen {
+    (@earlier, @starts, @changed_graces) = (before.earlier, before.starts, before.changed_graces)
+  }
+
   if @starts.all(((_, until)) => until <= @moved) { @starts.clear() }
   if @settings.timing is some(timing) { @starts.push((@moved, @moved + timing.grace)) }
+  if before.changed_graces.any(end => @moved < end) { @changes.push(@opens()) }
 }
 
 fn Model.begin_scan(edit self, now: MonotonicTime) {
@@ -180,7 +188,8 @@ fn Model.tick(edit self, now: MonotonicTime) {
     aim = Aim { position: @position, seen: @highlight() }
     earlier = Earlier { aim, from: @opens(), until: now + (@settings.timing?.grace else 0s) }
     @position.step(@settings.passes)
-    (@moved, @earlier, @starts, @changes) = (now, earlier, [], [])
+    @go(@position, now)
+    @earlier = earlier
   }
 }
 
@@ -201,7 +210,8 @@ fn Model.up(edit self, made: MonotonicTime, switch: Switch) -> Text? {
   if hold.is_ignored { return none }
   if hold.went_back is some(took_effect) {
     if took_effect {
-      (@moved, @changes) = (max(@moved, hold.down + length), [])
+      @moved = max(@moved, hold.down + length)
+      if not @changes.is_empty() { @changes = [@opens()] }
       @presses.push(hold.down + length)
     }
 
