@@ -1,0 +1,49 @@
+// How a scan gets out of a group that has no enabled control left.
+import switchscan { Outcome, Scanner, Settings }
+import ../scan/helpers as screens { grid, ms }
+import ./outcomes { lit }
+
+// "a" is lit, with deadline 1800.
+fn in_top_row() -> Scanner {
+  var scanner = Scanner(grid("abc/def"), Settings { order: :by_position })
+  _ = scanner.start(ms(0))
+  expect scanner.press(ms(300)) == lit("a", 1800)
+  scanner
+}
+
+fn Scanner.move(edit self, now: Int, by_timer: Bool) -> Outcome {
+  if by_timer { @tick(ms(now)) } else { @press(ms(now), :next) }
+}
+
+test "with everything disabled, each move backs out of a group, and the last ends the scan" {
+  by_timer = each(true, false)
+  var scanner = in_top_row(), all = grid("abc/def/g")
+  for edit control in all { control.is_enabled = control.id == "g" }
+  _ = scanner.update(all)
+  expect scanner.move(1800, by_timer) == lit("", 3300)
+  expect scanner.move(3300, by_timer) == lit("", none) and not scanner.is_scanning()
+  expect scanner.press(ms(4000)) == lit("g", 5500)
+}
+
+test "the next move backs out of a row that's disabled" {
+  by_timer = each(true, false)
+  var scanner = in_top_row()
+  _ = scanner.update(grid(".../def"))
+  expect scanner.move(1800, by_timer) == lit("", 3300)
+  expect scanner.move(3300, by_timer) == lit("def", 4300)
+}
+
+test "dark items keep their turns while their row has an enabled control" {
+  by_timer = each(true, false)
+  var scanner = in_top_row()
+  _ = scanner.update(grid("..c/def"))
+  expect scanner.move(1800, by_timer) == lit("", 2800)
+  expect scanner.move(2800, by_timer) == lit("c", 3800)
+}
+
+test "a late step doesn't back out of two dark groups" {
+  var scanner = in_top_row()
+  _ = scanner.update([])
+  _ = scanner.tick(ms(1800))
+  expect scanner.press(ms(1850), :next) == lit("", 3350)
+}
