@@ -1,6 +1,7 @@
 // How a scan gets out of a group that has no enabled control left.
 import switchscan { Outcome, Scanner, Settings }
 import ../scan/helpers as screens { grid, ms }
+import ./helpers { Setup, Step }
 import ./outcomes { lit }
 
 // "a" is lit, with deadline 1800.
@@ -46,4 +47,33 @@ test "a late step doesn't back out of two dark groups" {
   _ = scanner.update([])
   _ = scanner.tick(ms(1800))
   expect scanner.press(ms(1850), :next) == lit("", 3350)
+}
+
+test "however deep a group is, one move leaves it once all of it is disabled" (
+  setup: Setup,
+  steps: List<Step>,
+  is_entering: List<Bool>,
+) {
+  var person = setup.person()
+  person.settle_after(steps)
+  person.watch_start()
+  for enters in is_entering {
+    if enters and person.scanner.highlight() is :group(_) {
+      _ = person.strike(40, :select, none)
+    } else {
+      person.pass()
+    }
+  }
+
+  if not person.scanner.is_scanning() { return }
+
+  // The back switch shows which group this is. It lights nothing for the outermost.
+  var twin = copy person
+  group = twin.strike(40, :back, none).highlight
+  others = person.controls.filter(control => group is not :nothing and not group.has(control.id))
+  _ = person.scanner.update(others)
+  if each(true, false) { person.pass() } else { _ = person.strike(40, :next, each(none, some(0))) }
+
+  expect person.scanner.is_scanning() == twin.scanner.is_scanning()
+  expect person.scanner.update(person.controls).highlight == group
 }
