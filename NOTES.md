@@ -60,6 +60,8 @@
   time began a quiet time, presses between scans are ignored too.
 - A control that's disabled or removed during a scan keeps its turn, but isn't lit and can't be
   activated. A new control waits for the next scan.
+- Once the group that the highlight is in has no enabled control, the next move by the timer or by
+  `next` backs out of it, one group for each move. From the outermost, that ends the scan.
 - Selecting an item whose controls have all been disabled or removed does nothing.
 - A control that's enabled again in the scan that it was disabled in is lit again in its turn, at
   once if that's now. A late press doesn't select an item that was dark when its turn ended.

@@ -317,7 +317,7 @@ pub fn Scanner.tick(edit self, now: MonotonicTime) -> Outcome {
   claim if not is_due { identical(self, old self) }
   claim if is_due and old @hold is none {
     old @cursor is some(from)
-      and identical(@cursor, from.next(@settings.passes))
+      and identical(@cursor, @step_from(from))
       and @since == now
       and @retimed is none
       and @settings.timing is some(pace)
@@ -344,7 +344,7 @@ pub fn Scanner.tick(edit self, now: MonotonicTime) -> Outcome {
   } else if @cursor is some(cursor) and @settings.timing is some(timing) {
     until = now + timing.grace
     left = Turn { cursor, from: @grace_end(), until, was_lit: @offers(cursor.item()) }
-    @move_to(cursor.next(@settings.passes), now, left)
+    @move_to(@step_from(cursor), now, left)
   }
 
   @outcome()
@@ -387,7 +387,7 @@ pub fn Scanner.press(edit self, now: MonotonicTime, switch: Switch = :select) ->
     match switch {
       :select if (old self).highlight() is :nothing => identical(self, old self)
       :select => identical(@cursor, from.enter())
-      :next => identical(@cursor, from.next(@settings.passes))
+      :next => identical(@cursor, @step_from(from))
       :back => identical(@cursor, from.leave())
     }
   }
@@ -512,7 +512,7 @@ fn Scanner.act(
 
   destination = match switch {
     :select => cursor.enter()
-    :next => cursor.next(@settings.passes)
+    :next => @step_from(cursor)
     :back => cursor.leave()
   }
 
@@ -590,7 +590,27 @@ pub fn Scanner.expected_steps(self) -> F64? { usage.expected_steps(try @plan) }
 fn Scanner.offers(self, item: Item) -> Bool {
   claim result == any id in @enabled { item.copies(id) > 0 }
 
-  item.ids().any(id => @enabled.has(id))
+  // This stops at the first one, since each move may ask it of the whole screen.
+  match item {
+    :control(control) => @enabled.has(control.id)
+    :group(group) => group.items.any(inner => @offers(inner))
+  }
+}
+
+// Where the timer or the next switch moves the highlight to.
+fn Scanner.step_from(self, cursor: Cursor) -> Cursor? {
+  claim if any id in @enabled { Item.group(cursor.group).copies(id) > 0 } {
+    identical(result, cursor.next(@settings.passes))
+  } else {
+    identical(result, cursor.leave())
+  }
+
+  // The lit item usually settles it, however much of a large group is disabled.
+  if @offers(cursor.item()) or @offers(:group(cursor.group)) {
+    cursor.next(@settings.passes)
+  } else {
+    cursor.leave()
+  }
 }
 
 // Whether a new scan would go through the same controls as the last, in the same groups and order.

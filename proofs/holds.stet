@@ -61,7 +61,7 @@ fn hold_does_one_thing(
       match switch {
         :select =>
           identical(scanner.cursor, from.enter()) or identical(scanner.cursor, from.leave())
-        :next => identical(scanner.cursor, from.next(scanner.settings.passes))
+        :next => identical(scanner.cursor, scanner.step_from(from))
         :back => identical(scanner.cursor, from.leave())
       }
     } else {

@@ -252,7 +252,7 @@ fn press_after_move(
 
   was = seen.cursor else return activated is none
   match switch {
-    :next => activated is none and scanner.cursor == was.next(scanner.settings.passes)
+    :next => activated is none and scanner.cursor == after.step_from(was)
     :back => activated is none and scanner.cursor == was.leave()
     :select => match seen.highlight() {
       :control(id) if after.enabled.has(id) => activated == id

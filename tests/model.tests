@@ -88,6 +88,13 @@ fn Model.lit_in(self, node: Node) -> List<Text> {
   node.ids.filter(id => @enabled.any(control => control.id == id))
 }
 
+fn Model.after(self, from: Position) -> Position {
+  var position = copy from
+  is_dark = from.levels[from.levels.size - 1].nodes.all(node => @lit_in(node).is_empty())
+  if is_dark { position.leave(@settings.passes) } else { position.step(@settings.passes) }
+  position
+}
+
 fn Model.highlight(self) -> Highlight {
   node = @position.node() else return :nothing
   lit = @lit_in(node)
@@ -187,8 +194,7 @@ fn Model.tick(edit self, now: MonotonicTime) {
   } else {
     aim = Aim { position: @position, seen: @highlight() }
     earlier = Earlier { aim, from: @opens(), until: now + (@settings.timing?.grace else 0s) }
-    @position.step(@settings.passes)
-    @go(@position, now)
+    @go(@after(@position), now)
     @earlier = earlier
   }
 }
@@ -239,7 +245,7 @@ fn Model.take_effect(edit self, aim: Aim, made: MonotonicTime, switch: Switch) -
   }
 
   match switch {
-    :next => position.step(@settings.passes)
+    :next => position = @after(position)
     :back => position.leave(@settings.passes)
     :select if aim.seen is :nothing or @lit_in(node).is_empty() => return none
     :select if node.inside.is_empty() => {
