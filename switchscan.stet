@@ -271,11 +271,13 @@ pub fn Scanner.start(edit self, now: MonotonicTime) -> Outcome {
     == if old @retimed is some(change) and @since < change.grace_end { some(@since) } else { none }
   claim identical(@left, if (old self).is_screen_unchanged() { old @left } else { none })
 
-  (began, is_restart) = (max(now, @since), @is_screen_unchanged())
+  // Comparing screens visits every control, so it's skipped if there's no grace period to keep.
+  began = max(now, @since)
+  keeps_grace = (@left is not none or began < @grace_end()) and @is_screen_unchanged()
 
   // An earlier start's grace period may be the longer one, if the speed has changed since.
   var grace = Span { from: began, until: began + (@settings.timing?.grace else 0s) }
-  if is_restart and @start_grace is some(earlier) and earlier.has(began) {
+  if keeps_grace and @start_grace is some(earlier) and earlier.has(began) {
     grace = Span { from: earlier.from, until: max(earlier.until, grace.until) }
   }
 
@@ -284,12 +286,12 @@ pub fn Scanner.start(edit self, now: MonotonicTime) -> Outcome {
   if @retimed is some(change) and began < change.grace_end {
     retimed = SpeedChange {
       at: began,
-      grace_end: if is_restart { change.grace_end } else { began },
+      grace_end: if keeps_grace { change.grace_end } else { began },
     }
   }
 
   if not @has_backed_out() { @hold = none }
-  if not is_restart { @left = none }
+  if not keeps_grace { @left = none }
   (@cursor, @since) = (@plan.map(whole => Cursor(whole)), began)
   (@start_grace, @retimed) = (grace, retimed)
   @outcome()
