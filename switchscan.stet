@@ -387,7 +387,7 @@ pub fn Scanner.press(edit self, now: MonotonicTime, switch: Switch = :select) ->
   // However long the person takes, each switch does its job, and a step is the timer's own move.
   claim if is_heard and old @cursor is some(from) and now >= (old self).grace_end() {
     match switch {
-      :select if (old self).highlight() is :nothing => identical(self, old self)
+      :select if not @offers(from.item()) => identical(self, old self)
       :select => identical(@cursor, from.enter())
       :next => identical(@cursor, @step_from(from))
       :back => identical(@cursor, from.leave())
@@ -670,6 +670,10 @@ fn Scanner.grace_end(self) -> MonotonicTime {
 fn Scanner.move_to(edit self, take cursor: Cursor?, now: MonotonicTime, take left: Turn? = none) {
   proved require if cursor is some(here) and left is some(turn) {
     is_same_screen(turn.cursor, here)
+  }
+
+  proved require if left is some(turn) {
+    @settings.timing is some(pace) and turn.until == max(now, @since) + pace.grace
   }
 
   // A press may have waited in a queue while the timer moved. Its turn mustn't date from before

@@ -136,7 +136,10 @@ fn call_during(edit scanner: Scanner, held: Switch, call: Call) -> Text? {
 
 // Whether a down would begin a hold that isn't ignored.
 spec fn would_count(scanner: Scanner, switch: Switch, down: MonotonicTime) -> Bool {
-  not scanner.held.has(switch) and scanner.hold is none and down >= scanner.quiet_end
+  not scanner.held.has(switch)
+    and scanner.hold is none
+    and down >= scanner.quiet_end
+    and not scanner.is_too_soon(down)
 }
 
 // Whether the highlight, its turn, its grace period and the quiet time are as they were.
@@ -144,6 +147,7 @@ spec fn is_undisturbed(after: Scanner, before: Scanner) -> Bool {
   identical(after.cursor, before.cursor)
     and after.since == before.since
     and identical(after.left, before.left)
+    and after.start_grace == before.start_grace
     and after.quiet_end == before.quiet_end
 }
 

@@ -167,13 +167,14 @@ fn pass_until_out(edit scanner: Scanner, by_holds: Bool) -> Int? {
     decreases if scanner.cursor is some(here) { turns_left(here, passes) } else { 0 }
 
     here = copy scanner.cursor else return none
-    is_last = is_last_turn(here, passes)
 
-    // Each move uses up one turn, and the last one backs out.
+    // Each move uses up one turn. The last one backs out, and so does any in a group that's dark.
     proof next_takes_a_turn(here, passes)
+    is_last = is_last_turn(here, passes) or not scanner.offers(:group(copy here.group))
     if pass(edit scanner, by_holds).activated is not none { return none }
     turns += 1
     if is_last { return turns }
+    prove identical(scanner.cursor, here.next(passes))
   }
 }
 
@@ -204,6 +205,12 @@ spec fn turns_left(here: Cursor, passes: Int) -> Int {
 
 // Lets the highlight move on, by the timer if there is one.
 fn pass(edit scanner: Scanner, by_holds: Bool) -> Outcome {
+  proved require is_ready(scanner, by_holds)
+  claim if old scanner.cursor is some(from) {
+    identical(scanner.cursor, from.next(scanner.settings.passes))
+      or identical(scanner.cursor, from.leave())
+  }
+
   if scanner.deadline() is some(deadline) {
     scanner.tick(deadline)
   } else {

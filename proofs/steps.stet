@@ -29,9 +29,10 @@ fn repeat_every_use(edit scanner: Scanner, offered: [Control], now: MonotonicTim
   claim old scanner.plan is some(whole) and result == usage.total_steps(outermost(whole))
 
   whole = copy scanner.plan else return 0
+  let_go(edit scanner, now)
   var steps: i128 = 0
   for done, control in offered {
-    invariant identical(scanner.plan, whole)
+    invariant identical(scanner.plan, whole) and scanner.hold is none
     invariant every each in offered { scanner.enabled.has(each.id) }
     invariant steps == usage.weighted_steps(outermost(whole), offered[..done])
 
