@@ -6,7 +6,7 @@
 
 pub module
 
-part proofs/holds, proofs/laws, proofs/speed, proofs/steps
+part proofs/holds, proofs/laws, proofs/restarts, proofs/speed, proofs/steps
 
 import ./scan/controls
 import ./scan/cursor { Cursor, Passes }
@@ -85,6 +85,7 @@ pub type Scanner {
   claim if @settings.order is :by_usage and @plan is some(whole) { usage.is_most_used_first(whole) }
   // No turn is backdated to a time when something else was lit.
   claim every pub method { @since >= old @since }
+  claim if @start_grace is some(span) { span.from <= @since }
   // Only a change of speed begins a turn again, and never from before it began.
   claim every pub method except [set_timing] {
     if @retimed is some(change) {
@@ -271,6 +272,11 @@ pub fn Scanner.start(edit self, now: MonotonicTime) -> Outcome {
     == if old @retimed is some(change) and @since < change.grace_end { some(@since) } else { none }
   claim identical(@left, if (old self).is_screen_unchanged() { old @left } else { none })
 
+  // Presses count as soon as its own grace period is over, and any that it kept.
+  spec own_end = max(now, old @since) + ((old @settings.timing)?.grace else 0s)
+  claim @grace_end()
+    == if (old self).is_screen_unchanged() { max(own_end, (old self).grace_end()) } else { own_end }
+
   // Comparing screens visits every control, so it's skipped if there's no grace period to keep.
   began = max(now, @since)
   keeps_grace = (@left is not none or began < @grace_end()) and @is_screen_unchanged()
@@ -453,6 +459,15 @@ pub fn Scanner.up(edit self, now: MonotonicTime, switch: Switch = :select) -> Ou
     @hold is none
   } else {
     identical(self, Scanner { ..old self, held: @held }) and result.activated is none
+  }
+
+  // After backing out, the up begins the quiet time and the turn of whatever is lit by then.
+  claim if old @hold is some(hold) and hold.switch == switch and hold.stage is :backed_out {
+    result.activated is none
+      and identical(@cursor, old @cursor)
+      and @since == max(max(now, hold.down), old @since)
+      and (@settings.quiet_time == 0s or @quiet_end == max(now, hold.down) + @settings.quiet_time)
+      and (@retimed is none) == (old @retimed is none)
   }
 
   ending = if @hold?.switch == switch { @hold.take() } else { none }

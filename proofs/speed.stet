@@ -34,3 +34,28 @@ fn speed_keeps_aim(
 
   (scanner.press(now, switch).activated, twin.press(now, switch).activated)
 }
+
+// After a change of speed, there's a whole dwell before the deadline in which selecting activates
+// the lit control. That goes for a scan that the caller starts in the same grace period too.
+fn change_leaves_a_full_turn(
+  edit scanner: Scanner,
+  changed: MonotonicTime,
+  timing: Timing,
+  restarted: MonotonicTime?,
+  pressed: MonotonicTime,
+) -> Bool {
+  claim result
+
+  if scanner.hold is not none or scanner.settings.timing == timing { return true }
+  _ = scanner.set_timing(changed, timing) catch _ { return true }
+  var began = changed
+  if restarted is some(now) and max(now, scanner.since) < scanner.grace_end() {
+    _ = scanner.start(now)
+    began = now
+  }
+
+  :control(id) = scanner.highlight() else return true
+  due = scanner.deadline() else return false
+  if due == MonotonicTime.distant_future() or pressed < due - timing.dwell { return true }
+  pressed >= began and scanner.press(pressed).activated == id
+}

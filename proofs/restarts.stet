@@ -1,0 +1,57 @@
+// Rules about what follows a start by the caller. Each function is only here for its claims.
+part of switchscan
+
+// However often the caller restarts the same screen, a press for the item just left does what it
+// would have done with no restart. This restarts `scanner` but not its twin, and returns what the
+// press activated in each. `hold_is_a_press` extends that to holds.
+fn restart_keeps_aim(
+  edit scanner: Scanner,
+  edit twin: Scanner,
+  restarts: [MonotonicTime],
+  pressed: MonotonicTime,
+  switch: Switch,
+) -> (Text?, Text?) {
+  proved require identical(scanner, twin) and scanner.hold is none and scanner.is_screen_unchanged()
+  proved require scanner.left is some(turn) and turn.from <= pressed < turn.until
+  claim result.0 == result.1 and identical(scanner.left, twin.left)
+
+  // A press that takes effect ends the grace period.
+  claim if twin.left is none { identical(scanner.cursor, twin.cursor) }
+
+  for now in restarts {
+    invariant identical(scanner, Scanner {
+      ..twin,
+      cursor: scanner.cursor,
+      since: scanner.since,
+      retimed: scanner.retimed,
+      start_grace: scanner.start_grace,
+    })
+
+    _ = scanner.start(now)
+  }
+
+  (scanner.press(pressed, switch).activated, twin.press(pressed, switch).activated)
+}
+
+// In the grace of a start, once that of any item just left is over, no call activates anything,
+// moves the highlight or begins a hold that counts. Returns anything that was activated.
+fn start_is_protected(edit scanner: Scanner, now: MonotonicTime, calls: [Call]) -> Text? {
+  claim result is none and identical(scanner.cursor, (old scanner.plan).map(whole => Cursor(whole)))
+  claim scanner.hold is none or scanner.has_backed_out()
+
+  _ = scanner.start(now)
+  spec first = scanner.cursor
+  from = max(scanner.since, scanner.left?.until else scanner.since)
+  until = scanner.since + (scanner.settings.timing?.grace else 0s)
+  for call in calls {
+    invariant identical(scanner.cursor, first)
+    invariant scanner.hold is none or scanner.has_backed_out()
+    invariant scanner.start_grace is some(span) and span.from <= from and until <= span.until
+    invariant if scanner.left is some(turn) { turn.until <= from }
+
+    if call.stamp() is some(made) and not (from <= made < until) { continue }
+    if make(edit scanner, call) is some(activated) { return activated }
+  }
+
+  none
+}
