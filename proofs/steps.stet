@@ -33,8 +33,10 @@ fn repeat_every_use(edit scanner: Scanner, offered: [Control], now: MonotonicTim
   var steps: i128 = 0
   for done, control in offered {
     invariant identical(scanner.plan, whole) and scanner.hold is none
-    invariant every each in offered { scanner.enabled.has(each.id) }
     invariant steps == usage.weighted_steps(outermost(whole), offered[..done])
+
+    // Choosing one control leaves all of them to be chosen.
+    invariant every each in offered { scanner.enabled.has(each.id) }
 
     _ = scanner.start(now)
     steps += i128(control.uses) * follow(edit scanner, control.id, by_holds: false).turns
