@@ -58,8 +58,8 @@
 - A scanner doesn't recover from a time that's far in the future. The highlight stands still and
   presses in a scan are ignored until the clock catches up, even after `stop` and `start`. If that
   time began a quiet time, presses between scans are ignored too.
-- A control that's disabled or removed during a scan keeps its turn, but isn't lit and can't be
-  activated. A new control waits for the next scan.
+- A control that's disabled or removed during a scan isn't lit and can't be activated. It keeps its
+  turn while its group has an enabled control. A new control waits for the next scan.
 - Once the group that the highlight is in has no enabled control, the next move by the timer or by
   `next` backs out of it, one group for each move. From the outermost, that ends the scan.
 - Selecting an item whose controls have all been disabled or removed does nothing.

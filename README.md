@@ -46,7 +46,7 @@ Build it with `stet build demo/main.stet -o tmp/demo`, and run `tmp/demo`.
 | `tick(now)` | If the deadline has come, moves the highlight on, or backs out of a long hold. |
 | `update(controls)` | Replaces the controls or their counts. For a new screen, call `start` next. |
 | `set_timing(now, timing)` | Changes the speed, or with `none` turns the timer off, and keeps the person's place. It fails on a bad timing. |
-| `start(now)`, `stop()` | Begins a new scan without a press, or ends the current one. |
+| `start(now)`, `stop()` | Begins a new scan without a press, and a grace period, or ends the current one. |
 | `highlight()`, `deadline()`, `is_scanning()` | Say how things stand. `highlight().has(id)` tests one control. |
 | `expected_steps()` | The mean turns of the highlight for each choice, for comparing layouts. |
 
@@ -57,13 +57,27 @@ Build it with `stet build demo/main.stet -o tmp/demo`, and run `tmp/demo`.
 | `passes` | 2 | How often the highlight goes through a group before it backs out. After the outermost, it rests. |
 | `timing.dwell` | 1s | How long each item is lit. |
 | `timing.first_pause` | 500ms | How much longer a first item is lit. |
-| `timing.grace` | 150ms | How long a press still counts for the item just left. It has to be less than `dwell`. |
+| `timing.grace` | 150ms | How long a press still counts for the item just left, or is ignored after `start`. It has to be less than `dwell`. |
 | `least_hold` | 0s | A switch that comes up sooner was only brushed, and does nothing. |
 | `quiet_time` | 0s | For this long after a press takes effect, any hold or press that begins is ignored. |
 | `back_hold` | none | Holding select this long is a press of `:back`. It has to be longer than `least_hold`. |
 
 For two switches and no timer, use `Settings { timing: none, passes: 1 }`, with `:next` and
 `:select`.
+
+## Restarts and new screens
+To keep the highlight going, call `start` as soon as a call ends the scan. For a new screen, call
+`update` and then `start`.
+
+- Every `start` begins a grace period. A press or hold that begins in it is ignored whole, since the
+  person can't have seen what's lit. It doesn't put off the deadline. A scan that a press starts has
+  none.
+- If the new scan has the same controls in the same groups and order, a grace period that's running
+  goes on to its own end, so a late press still gets the item just left. `stop` ends it.
+- **With `timing: none` there's no grace.** A press that was meant for the old screen can then
+  select the first item of the new one. The same goes for a grace of `0s`.
+- If `update` leaves no enabled control in the group that the highlight is in, the next move by the
+  timer or `:next` backs out of it. From the outermost group, that ends the scan.
 
 ## Tremor, bounce and long holds
 If you can see a switch come up, pass every `down` and `up` just as it comes, bounce and key repeat
@@ -86,8 +100,10 @@ _ = scanner.up(began + 5s)          // The top row's turn begins.
 - Reset your timer from every call's `deadline`. With a back hold there can be one even between
   scans or with `timing: none`, and after a brush it may already be past, so tick at once.
 - Quiet time is never taken out of a turn. The dwell is counted from its end.
-- `start` and `stop` cancel a hold, but a switch is down until you report its `up`. If you might
-  miss that, as when your window loses focus, call `stop` and then `up` for each switch.
+- `start` and `stop` cancel a hold, unless it has backed out. Then whatever is lit waits for the up,
+  which begins its turn and the quiet time.
+- A switch is down until you report its `up`. If you might miss that, as when your window loses
+  focus, call `stop` and then `up` for each switch.
 - If you can't see a switch come up, call `press`, and set `quiet_time` to absorb bounce and tremor.
   The least hold and the back hold don't apply to it, and it's ignored during a hold.
 
@@ -110,8 +126,8 @@ _ = scanner.set_timing(began + 1s, none)     // With no timer, it waits for a sw
   waits while a slider is being dragged.
 - It fails with the `BadSetting` that a new scanner would, and then nothing changes. The grace has
   to be less than the dwell, so a slider for the dwell may have to lower the grace too.
-- A grace period, a hold or a quiet time that's under way goes on as it was. If a faster turn would
-  be over by the end of that grace period, it's counted from there, so both items can be chosen.
+- A grace period, a hold or a quiet time that's under way goes on as it was. The full turn is counted
+  from the end of that grace period or quiet time, even for a scan that you start in that period.
 - With no timer, only `:next` steps the highlight, so don't offer that to someone with one switch.
 
 ## Time
@@ -146,24 +162,32 @@ hold for both single presses and holds.
   `:by_usage`, every control stays in its group, and the most used item is first in each. With
   `:by_position`, the layout isn't reordered. Making the layout's groups is only tested.
 - **A scan keeps its order** until it ends or you call `start`. `update` doesn't move the highlight.
+  A late press may go back to the scan before a restart, if their screens were found to be the same.
+- **A group with no enabled control is left at the next move** by the timer or `:next`. In any
+  other group, a dark item keeps its turn.
 - **A press within the grace period selects the item just left,** and a later one selects the item
   that's lit. A late `:next` or `:back` acts on the item just left too. If the controls change after
   the move, a late press can lose its item, but never selects one that was dark when its turn ended.
-  Quiet time never reaches into a grace period.
+  Quiet time never reaches into that grace period.
+- **A late press does the same after any number of restarts** of a screen that's found to be the
+  same. Comparing the screens is only tested. `stop`, or a start of another screen, ends its grace.
+- **Nothing that begins in the grace of a `start` is taken for the item that it lit.** Unless it's
+  for the item just left, it's ignored whole, whatever ticks, ups, updates and changes of speed come
+  first. Presses count as soon as that grace period, and any that outlasted the start, is over.
 - **A press that's stamped before the last move** selects the item just left, if the timer made that
   move and the press was made in that item's time. Otherwise it activates nothing.
 - **Each turn's deadline is the dwell after its start,** plus the first pause for a group's first
   item or a group that was just left. That outlasts the grace period of the turn before. A turn
   starts at the time that you passed, but never before the one that it follows. If it starts in
-  quiet time, the dwell is counted from the end of that. During a hold, the only deadline is the
-  back hold's.
+  quiet time, the dwell is counted from the end of that, and a change of speed can put it off as
+  below. During a hold, the only deadline is the back hold's.
 - **A change of speed never moves the highlight or activates anything.** It keeps the group, the
   pass, the other settings, and any grace period, hold or quiet time. The next press or up makes the
   move that it would have made anyway. Passing the timing that's already in force changes nothing.
 - **After a change, the lit item gets a full turn at the new speed,** or with no timer, no deadline.
-  The turn is counted from the change, but never from before its own start, an earlier change or the
-  end of quiet time. If it would be over by the end of a running grace period, it's counted from
-  there. Otherwise that period is part of the turn, and may leave only a moment to choose the item.
+  The turn is counted from the change, but never from before its own start, an earlier change, or
+  the end of quiet time or of a grace period. So presses count for the item all through that turn.
+  That goes for a scan that you start in the grace period of the change too.
 - **A hold that lasts the least hold makes the move that a single press at its down would have.** A
   hold of select that lasts the back hold makes that of `:back`, whether or not the tick comes
   first. If it moves the highlight or activates, its turn and the quiet time date from its up.
@@ -172,8 +196,11 @@ hold for both single presses and holds.
   that item, if it had been seen lit and is still enabled.
 - **A brush changes nothing,** as long as its up is passed before any later tick.
 - **Whatever begins in quiet time, or during a hold, is ignored whole.** So is a hold that's under
-  way when you call `start` or `stop`, a repeated down, and an up with no down. A single press that
-  moves the highlight or activates begins the quiet time, and nothing cuts that short.
+  way when you call `start` or `stop` and hasn't backed out, a repeated down, and an up with no
+  down. A single press that moves the highlight or activates begins the quiet time, and nothing cuts
+  that short.
+- **A hold that has backed out outlasts `start` and `stop`.** There's no deadline until its up,
+  which activates nothing, and begins the quiet time and the lit item's turn.
 - **Only the select switch activates, and only a control that's enabled.** That ends the scan.
 - **Only a repeated id or a bad setting is refused,** and a refused `update` or `set_timing` changes
   nothing. A timing is refused just when a new scanner would refuse it.
@@ -187,14 +214,16 @@ the end of the clock's range.
 - Which controls share a row or a patch, their order by position, and that neither depends on
   counts or on how you listed the controls. So it's only tested that new counts move no key under
   `:by_position`.
-- That a group gets all of its `passes` before the highlight backs out.
+- That a group with an enabled control gets all of its `passes` before the highlight backs out.
+- That `start` finds two screens to be the same just when their ids, groups and order are.
+- That a scan which a press starts has no grace period.
 - Which `BadSetting` a refusal gives, and that `set_timing` gives the same one as a new scanner.
 - That the order from new counts is no worse than the one from earlier counts, and that items which
   are used equally stay in order of position.
 - That `expected_steps()` is the mean that a person takes.
 - The order of the ids in a lit group.
 - That a press which is stamped before a move by a switch, or before `start`, leaves the highlight
-  where it is.
+  where it is, unless it's for the item just left.
 - That a hold doesn't enter a group that was dark at its down, if the controls change during it, and
   that it still selects its item if they change in some other way.
 - Whether a press that leaves the highlight where it is, such as a late `:next`, begins the quiet
@@ -204,5 +233,7 @@ tests/model.tests compares every call's outcome with a plain model, and tests/pe
 rules from a person's side. Both draw the screen, the settings, the timing, queued presses, holds,
 changes of speed, and controls that are added, removed or disabled during a scan. tests/holds.tests
 has examples of holds and quiet time, and tests/speed.tests of changing the speed.
+tests/restarts.tests has examples and drawn cases of starts by the caller, and tests/dark.tests of
+groups with nothing enabled.
 
 Indexes and arithmetic that aren't proved safe are checked at run time.
