@@ -170,7 +170,8 @@ hold for both single presses and holds.
   the move, a late press can lose its item, but never selects one that was dark when its turn ended.
   Quiet time never reaches into that grace period.
 - **A late press does the same after any number of restarts** of a screen that's found to be the
-  same. Comparing the screens is only tested. `stop`, or a start of another screen, ends its grace.
+  same, if no hold was under way. Comparing the screens is only tested. `stop`, or a start of
+  another screen, ends its grace.
 - **Nothing that begins in the grace of a `start` is taken for the item that it lit.** Unless it's
   for the item just left, it's ignored whole, whatever ticks, ups, updates and changes of speed come
   first. Presses count as soon as that grace period, and any that outlasted the start, is over.
