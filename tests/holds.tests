@@ -277,6 +277,32 @@ test "a hold blocks a single press, and an ignored hold blocks nothing" {
   expect scanner.press(ms(2500)) == chose("b")
 }
 
+test "an up ends a hold however short the gap, so chatter in a long hold activates" {
+  var scanner = started()
+  expect scanner.press(ms(200)) == lit("a", 2000)
+  _ = scanner.down(ms(600))
+  expect scanner.up(ms(1600)) == chose("a")
+  _ = scanner.down(ms(1605))
+  expect scanner.up(ms(3000)) == lit("", none) and not scanner.is_scanning()
+}
+
+test "a brush of one switch blocks a hold of another" {
+  var scanner = started()
+  _ = scanner.down(ms(400), :next)
+  _ = scanner.down(ms(420))
+  _ = scanner.up(ms(450), :next)
+  expect scanner.up(ms(900)) == lit("abc", 1500)
+}
+
+test "a switch whose up is lost blocks the others, until the caller stops" {
+  var scanner = started()
+  _ = scanner.down(ms(200), :next)
+  expect scanner.press(ms(60_000)) == lit("abc", none)
+  _ = scanner.stop()
+  expect scanner.up(ms(60_100), :next) == lit("", none) and not scanner.is_scanning()
+  expect scanner.press(ms(60_200)) == lit("abc", 62_000)
+}
+
 test "key repeat doesn't restart a hold, and an up with no down doesn't end one" {
   var scanner = started()
   expect scanner.up(ms(300)) == lit("abc", 1500)

@@ -31,6 +31,26 @@ test "a late press or hold gets the item just left, though the caller has restar
   }
 }
 
+test "a restart cancels a late hold that's under way, but not one that begins after it" {
+  var scanner = run_out("abc")
+  if each(false, true) {
+    _ = scanner.down(ms(7010))
+    _ = scanner.start(ms(7020))
+    expect scanner.up(ms(7100)) == lit("a", 8520)
+  } else {
+    _ = scanner.start(ms(7005))
+    _ = scanner.down(ms(7010))
+    expect scanner.up(ms(7100)) == chose("c")
+  }
+}
+
+test "a late step ends the scan again, though the caller has restarted" {
+  var scanner = run_out("abc")
+  _ = scanner.start(ms(7000))
+  expect scanner.press(ms(7050), :next) == lit("", none) and not scanner.is_scanning()
+  expect scanner.press(ms(7100)) == lit("a", 8600)
+}
+
 test "a grace period outlasts a restart that comes a moment later, to its own end" {
   (made, expected) = each((5050, lit("d", 6550)), (5170, lit("a", 6670)))
   var scanner = run_out("abc/def")
@@ -85,6 +105,13 @@ test "a late press does nothing once other controls, groups or order have been s
   _ = scanner.update(grid(picture))
   expect scanner.start(ms(7000)) == lit(first, 8500)
   expect scanner.press(ms(7050)) == lit(first, 8500)
+}
+
+test "a start that finds nothing to scan has a grace period too" {
+  var scanner = started("")
+  _ = scanner.update(grid("abc"))
+  expect scanner.press(ms(149)) == lit("", none) and not scanner.is_scanning()
+  expect scanner.press(ms(150)) == lit("a", 1650)
 }
 
 test "a scan has no grace of its own if a press starts it, or there's no timer" {
