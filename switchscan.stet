@@ -12,6 +12,7 @@ import ./scan/controls
 import ./scan/cursor { Cursor, Passes }
 import ./scan/layout
 import ./scan/settings
+import ./scan/timeline { PastTurn, Span, Timeline }
 import ./scan/tree { Item }
 import ./scan/usage
 
@@ -55,24 +56,18 @@ pub type Scanner {
   plan: Item?,
   // A scan keeps the groups that it began with, so it may hold controls that are no longer here.
   enabled: Set<Text>,
-  // Where the highlight is, and when it got there. Between scans there's no cursor.
+  // Where the highlight is. Between scans there's no cursor.
   cursor: Cursor? = none,
-  since: MonotonicTime = MonotonicTime.distant_past(),
-  // The latest change of speed, if the lit item is owed a full turn for one.
-  retimed: SpeedChange? = none,
-  // The item that the timer just moved on from. It may be in a group, or a scan, that has ended.
-  left: Turn? = none,
-  // The grace period that the caller's `start` began, in which nobody has taken in what it lit.
-  start_grace: Span? = none,
-  // When the latest quiet time ends.
-  quiet_end: MonotonicTime = MonotonicTime.distant_past(),
+  timeline: Timeline = Timeline(),
   // The switches that are down, and the one hold among them that isn't ignored.
   held: Set<Switch> = Set(),
   hold: Hold? = none,
 }
   claim @settings.problem() is none
   claim every id in @enabled { @plan is some(whole) and whole.copies(id) > 0 }
-  claim if @cursor is some(here) and @left is some(turn) { is_same_screen(turn.cursor, here) }
+  claim if @cursor is some(here) and @timeline.left is some(turn) {
+    is_same_screen(turn.cursor, here)
+  }
   // A scan keeps its order until it ends, or the program starts another.
   claim every pub method except [start] {
     if old @cursor is some(before) and @cursor is some(after) { is_same_screen(after, before) }
@@ -84,53 +79,31 @@ pub type Scanner {
   }
   claim if @settings.order is :by_usage and @plan is some(whole) { usage.is_most_used_first(whole) }
   // No turn is backdated to a time when something else was lit.
-  claim every pub method { @since >= old @since }
-  claim if @start_grace is some(span) { span.from <= @since }
+  claim every pub method { @timeline.since >= old @timeline.since }
   // Only a change of speed begins a turn again, and never from before it began.
   claim every pub method except [set_timing] {
-    if @retimed is some(change) {
-      old @retimed is some(earlier) and (change.at == earlier.at or change.at == @since)
+    if @timeline.retimed is some(change) {
+      old @timeline.retimed is some(earlier)
+        and (change.at == earlier.at or change.at == @timeline.since)
     }
   }
-  claim if @retimed is some(change) { change.at >= @since }
   // A grace period is no longer than the one in the settings, unless they changed during it.
-  claim @grace_end() <= @since + (@settings.timing?.grace else 0s)
-    or (@retimed is some(change) and @grace_end() <= change.grace_end)
+  claim @timeline.grace_end() <= @timeline.since + (@settings.timing?.grace else 0s)
+    or (@timeline.retimed is some(change) and @timeline.grace_end() <= change.grace.until)
   // Only a press sets a quiet time, and it's never cut short.
-  claim every pub method except [press, up] { @quiet_end == old @quiet_end }
-  claim every pub method { @quiet_end >= old @quiet_end }
-  claim if @hold is some(hold) { @held.has(hold.switch) and hold.down >= @quiet_end }
+  claim every pub method except [press, up] { @timeline.quiet_end == old @timeline.quiet_end }
+  claim every pub method { @timeline.quiet_end >= old @timeline.quiet_end }
+  claim if @hold is some(hold) { @held.has(hold.switch) and hold.down >= @timeline.quiet_end }
   // A hold that's ignored stays so until its switch comes up.
   claim every pub method {
     if @hold is some(hold) and (old @held).has(hold.switch) { (old @hold)?.switch == hold.switch }
   }
   // Nothing is ignored for a caller who sets no quiet time and reports no down.
-  claim if @settings.quiet_time == 0s { @quiet_end == MonotonicTime.distant_past() }
+  claim if @settings.quiet_time == 0s { @timeline.quiet_end == MonotonicTime.distant_past() }
   claim every pub method except [down] {
     if old @hold is none { @hold is none }
   }
   claim every pub method except [down, up] { identical(@held, old @held) }
-
-// A past position of the highlight.
-type Turn {
-  cursor: Cursor,
-  // The time from which presses were for it, and the end of its grace period.
-  from: MonotonicTime,
-  until: MonotonicTime,
-  // Whether it had any control to light when its turn ended.
-  was_lit: Bool,
-}
-
-type SpeedChange {
-  // When it was made, or when the lit item's turn began if that's later.
-  at: MonotonicTime,
-  // The end of any grace period that it was made in.
-  grace_end: MonotonicTime,
-}
-
-type Span { from: MonotonicTime, until: MonotonicTime }
-
-fn Span.has(self, time: MonotonicTime) -> Bool { @from <= time < @until }
 
 // The highlight stands still during a hold, so the time of its down says which item it's aimed at.
 type Hold {
@@ -151,11 +124,11 @@ pub fn Scanner.new(all: [Control], take chosen: Settings = Settings {}) -> Scann
     fails BadSetting | DuplicateId {
   claim succeeds == ((old chosen).problem() is none and controls.has_distinct_ids(all))
   claim if succeeds {
-    not result.is_scanning() and result.left is none and result.retimed is none
+    not result.is_scanning() and result.timeline.left is none and result.timeline.retimed is none
   }
 
   claim if succeeds {
-    result.is_released() and result.quiet_end == MonotonicTime.distant_past()
+    result.is_released() and result.timeline.quiet_end == MonotonicTime.distant_past()
   }
 
   claim if succeeds {
@@ -243,19 +216,20 @@ pub fn Scanner.set_timing(edit self, now: MonotonicTime, timing: Timing?) -> Out
   }
 
   // The group, the pass, any grace period, quiet time or hold, and the next scan are as they were.
-  claim identical(self, Scanner { ..old self, settings: @settings, retimed: @retimed })
+  claim identical(self, Scanner { ..old self, settings: @settings, timeline: @timeline })
+  claim @timeline.is_same_but_for_speed(old @timeline)
   claim if succeeds and timing != old @settings.timing {
-    @retimed is some(change)
-      and change.at == max(now, (old @retimed)?.at else @since)
-      and change.grace_end == @grace_end()
+    @timeline.retimed is some(change)
+      and change.at == max(now, (old @timeline.retimed)?.at else @timeline.since)
+      and change.grace.until == @timeline.grace_end()
   }
 
   if timing == @settings.timing { return @outcome() }
 
   chosen = Settings { ..@settings, timing }
   if chosen.problem() is some(problem) { fail problem }
-  change = SpeedChange { at: max(now, @retimed?.at else @since), grace_end: @grace_end() }
-  (@settings, @retimed) = (chosen, change)
+  @settings = chosen
+  @timeline.change_speed(now)
   @outcome()
 }
 
@@ -267,50 +241,46 @@ pub fn Scanner.start(edit self, now: MonotonicTime) -> Outcome {
   claim result.activated is none
   claim identical(@cursor, @plan.map(whole => Cursor(whole)))
   claim identical(@hold, if (old self).has_backed_out() { old @hold } else { none })
-  claim @since == max(now, old @since)
-  claim @retimed?.at
-    == if old @retimed is some(change) and @since < change.grace_end { some(@since) } else { none }
-  claim identical(@left, if (old self).is_screen_unchanged() { old @left } else { none })
+  claim @timeline.since == max(now, old @timeline.since)
+  claim @timeline.retimed?.at
+    == if old @timeline.retimed is some(change) and @timeline.since < change.grace.until {
+      some(@timeline.since)
+    } else {
+      none
+    }
+
+  claim identical(
+    @timeline.left,
+    if (old self).is_screen_unchanged() { old @timeline.left } else { none },
+  )
 
   // Presses count as soon as its own grace period is over, and any that it kept.
-  spec own_end = max(now, old @since) + ((old @settings.timing)?.grace else 0s)
-  claim @grace_end()
-    == if (old self).is_screen_unchanged() { max(own_end, (old self).grace_end()) } else { own_end }
+  spec own_end = max(now, old @timeline.since) + ((old @settings.timing)?.grace else 0s)
+  claim @timeline.grace_end()
+    == if (old self).is_screen_unchanged() {
+      max(own_end, (old @timeline).grace_end())
+    } else {
+      own_end
+    }
 
   // Comparing screens visits every control, so it's skipped if there's no grace period to keep.
-  began = max(now, @since)
-  keeps_grace = (@left is not none or began < @grace_end()) and @is_screen_unchanged()
-
-  // An earlier start's grace period may be the longer one, if the speed has changed since.
-  var grace = Span { from: began, until: began + (@settings.timing?.grace else 0s) }
-  if keeps_grace and @start_grace is some(earlier) and earlier.has(began) {
-    grace = Span { from: earlier.from, until: max(earlier.until, grace.until) }
-  }
-
-  // A scan that's started in the grace period of a change of speed is owed a full turn too.
-  var retimed: SpeedChange? = none
-  if @retimed is some(change) and began < change.grace_end {
-    retimed = SpeedChange {
-      at: began,
-      grace_end: if keeps_grace { change.grace_end } else { began },
-    }
-  }
-
+  keeps_grace = @timeline.has_grace_to_keep(now) and @is_screen_unchanged()
   if not @has_backed_out() { @hold = none }
-  if not keeps_grace { @left = none }
-  (@cursor, @since) = (@plan.map(whole => Cursor(whole)), began)
-  (@start_grace, @retimed) = (grace, retimed)
+
+  // This isn't `move_to`, since a move would end the grace periods that a restart has to keep.
+  @cursor = @plan.map(whole => Cursor(whole))
+  @timeline.restart(now, @settings.timing?.grace else 0s, keeps_grace)
   @outcome()
 }
 
 // Ends the scan, and activates nothing. Any hold is ignored from then on, unless it has backed out.
 pub fn Scanner.stop(edit self) -> Outcome {
   claim result == Outcome { highlight: :nothing, activated: none, deadline: none }
-  claim not @is_scanning() and @left is none and @start_grace is none
+  claim not @is_scanning() and @timeline.left is none and @timeline.start_grace is none
   claim identical(@hold, if (old self).has_backed_out() { old @hold } else { none })
 
   if not @has_backed_out() { @hold = none }
-  @move_to(none, @since)
+  @move_to(none, @timeline.since)
   @outcome()
 }
 
@@ -326,10 +296,10 @@ pub fn Scanner.tick(edit self, now: MonotonicTime) -> Outcome {
   claim if is_due and old @hold is none {
     old @cursor is some(from)
       and identical(@cursor, @step_from(from))
-      and @since == now
-      and @retimed is none
+      and @timeline.since == now
+      and @timeline.retimed is none
       and @settings.timing is some(pace)
-      and @grace_end() == now + pace.grace
+      and @timeline.grace_end() == now + pace.grace
   }
 
   // At the back hold it leaves the group that the hold was aimed in, and waits for the up.
@@ -350,8 +320,8 @@ pub fn Scanner.tick(edit self, now: MonotonicTime) -> Outcome {
     @hold = Hold { ..hold, stage: if aim is none { :spent } else { :backed_out } }
     if aim is some(cursor) { @move_to(cursor.leave(), now) }
   } else if @cursor is some(cursor) and @settings.timing is some(timing) {
-    until = now + timing.grace
-    left = Turn { cursor, from: @grace_end(), until, was_lit: @offers(cursor.item()) }
+    span = Span { from: @timeline.grace_end(), until: now + timing.grace }
+    left = PastTurn { cursor, span, was_lit: @offers(cursor.item()) }
     @move_to(@step_from(cursor), now, left)
   }
 
@@ -364,34 +334,38 @@ pub fn Scanner.tick(edit self, now: MonotonicTime) -> Outcome {
 pub fn Scanner.press(edit self, now: MonotonicTime, switch: Switch = :select) -> Outcome {
   claim result.highlight == @highlight() and result.deadline == @deadline()
 
-  spec is_heard = old @hold is none and now >= old @quiet_end and not (old self).is_too_soon(now)
+  spec is_heard = old @hold is none
+    and now >= old @timeline.quiet_end
+    and (old @timeline).target(now) is not :too_soon
   claim if not is_heard { identical(self, old self) and result.activated is none }
 
   // Once any grace period is over, selecting activates just the control that's lit.
-  claim if is_heard and switch is :select and now >= (old self).grace_end() {
+  claim if is_heard and switch is :select and now >= (old @timeline).grace_end() {
     result.activated == if (old self).highlight() is :control(id) { some(id) } else { none }
   }
 
   claim if result.activated is some(id) { switch is :select and old @enabled.has(id) }
 
   // An activation ends the scan and its grace period, so another press can't repeat it.
-  claim if result.activated is not none { not @is_scanning() and @left is none }
+  claim if result.activated is not none { not @is_scanning() and @timeline.left is none }
 
   // Without a move by the timer, a press from before this turn activates nothing.
-  claim if old @left is none and now < old @since { result.activated is none }
+  claim if old @timeline.left is none and now < old @timeline.since { result.activated is none }
 
   // A press that takes effect begins a full turn, and ends the grace period that it may have used.
-  claim (@since == max(now, old @since) and @retimed is none and @left is none)
+  claim (@timeline.since == max(now, old @timeline.since)
+      and @timeline.retimed is none
+      and @timeline.left is none)
     or (identical(self, old self) and result.activated is none)
 
   // A press that moves the highlight or activates begins the quiet time, and none sets another.
-  claim @quiet_end == now + @settings.quiet_time
-    or (@quiet_end == old @quiet_end
+  claim @timeline.quiet_end == now + @settings.quiet_time
+    or (@timeline.quiet_end == old @timeline.quiet_end
       and (@settings.quiet_time == 0s
         or (identical(@cursor, old @cursor) and result.activated is none)))
 
   // However long the person takes, each switch does its job, and a step is the timer's own move.
-  claim if is_heard and old @cursor is some(from) and now >= (old self).grace_end() {
+  claim if is_heard and old @cursor is some(from) and now >= (old @timeline).grace_end() {
     match switch {
       :select if not @offers(from.item()) => identical(self, old self)
       :select => identical(@cursor, from.enter())
@@ -403,7 +377,7 @@ pub fn Scanner.press(edit self, now: MonotonicTime, switch: Switch = :select) ->
   // Between scans, and once any grace period is over, a press begins the plan.
   claim if is_heard
       and old @cursor is none
-      and now >= (old self).grace_end()
+      and now >= (old @timeline).grace_end()
       and switch is not :back {
     identical(@cursor, @plan.map(whole => Cursor(whole))) and result.activated is none
   }
@@ -425,8 +399,8 @@ pub fn Scanner.down(edit self, now: MonotonicTime, switch: Switch = :select) -> 
 
   claim if (old @held).has(switch)
       or old @hold is not none
-      or now < @quiet_end
-      or @is_too_soon(now) {
+      or now < @timeline.quiet_end
+      or @timeline.target(now) is :too_soon {
     identical(@hold, old @hold)
   } else {
     @hold is some(hold) and hold.switch == switch and hold.down == now and hold.stage is :aiming
@@ -435,7 +409,8 @@ pub fn Scanner.down(edit self, now: MonotonicTime, switch: Switch = :select) -> 
   is_repeat = @held.has(switch)
   @held.add(switch)
   if not is_repeat and @is_listening(now) {
-    was_dark = @is_late_for_dark_turn(now) or (now >= @grace_end() and @highlight() is :nothing)
+    was_dark =
+      @is_late_for_dark_turn(now) or (now >= @timeline.grace_end() and @highlight() is :nothing)
     @hold = Hold { switch, down: now, was_dark }
   }
 
@@ -451,7 +426,7 @@ pub fn Scanner.up(edit self, now: MonotonicTime, switch: Switch = :select) -> Ou
   }
 
   claim if result.activated is some(id) {
-    switch is :select and @enabled.has(id) and not @is_scanning() and @left is none
+    switch is :select and @enabled.has(id) and not @is_scanning() and @timeline.left is none
   }
 
   // The up of an ignored hold changes nothing, and nor does one with no down.
@@ -465,9 +440,10 @@ pub fn Scanner.up(edit self, now: MonotonicTime, switch: Switch = :select) -> Ou
   claim if old @hold is some(hold) and hold.switch == switch and hold.stage is :backed_out {
     result.activated is none
       and identical(@cursor, old @cursor)
-      and @since == max(max(now, hold.down), old @since)
-      and (@settings.quiet_time == 0s or @quiet_end == max(now, hold.down) + @settings.quiet_time)
-      and (@retimed is none) == (old @retimed is none)
+      and @timeline.since == max(max(now, hold.down), old @timeline.since)
+      and (@settings.quiet_time == 0s
+        or @timeline.quiet_end == max(now, hold.down) + @settings.quiet_time)
+      and (@timeline.retimed is none) == (old @timeline.retimed is none)
   }
 
   ending = if @hold?.switch == switch { @hold.take() } else { none }
@@ -480,9 +456,7 @@ pub fn Scanner.up(edit self, now: MonotonicTime, switch: Switch = :select) -> Ou
       return @act(pressed, aimed: hold.down, was_dark: hold.was_dark, now: ended)
     }
     :backed_out => {
-      // This isn't a move, so the grace period of a `start` that came during the hold goes on.
-      @since = max(ended, @since)
-      if edit @retimed is some(change) { change.at = @since }
+      @timeline.resume(ended)
       @begin_quiet_time(ended)
     }
     :spent => {}
@@ -576,15 +550,15 @@ pub fn Scanner.deadline(self) -> MonotonicTime? {
       and @cursor is some(here)
       and @settings.timing is some(pace) {
     if here.at == 0 or (here.at == here.first and here.passes_done == 0) {
-      due == @counted_from() + pace.dwell + pace.first_pause
+      due == @full_turn_from() + pace.dwell + pace.first_pause
     } else {
-      due == @counted_from() + pace.dwell
+      due == @full_turn_from() + pace.dwell
     }
   }
 
   // Some of that time is clear of the last item's grace period, and of any quiet time.
   claim if @hold is none and result is some(due) and due < MonotonicTime.distant_future() {
-    @grace_end() < due and @quiet_end < due
+    @timeline.grace_end() < due and @timeline.quiet_end < due
   }
 
   if @hold is some(hold) {
@@ -595,8 +569,7 @@ pub fn Scanner.deadline(self) -> MonotonicTime? {
   cursor = try @cursor
   timing = try @settings.timing
   pause = if cursor.is_at_first_item() { timing.first_pause } else { 0s }
-  from = if @retimed is some(change) { max(change.at, @grace_end()) } else { @since }
-  max(from, @quiet_end) + timing.dwell + pause
+  @timeline.counted_from() + timing.dwell + pause
 }
 
 // How many turns of the highlight a choice takes on average, for comparing layouts. It's none until
@@ -632,7 +605,7 @@ fn Scanner.step_from(self, cursor: Cursor) -> Cursor? {
 
 // Whether a new scan would go through the same controls as the last, in the same groups and order.
 fn Scanner.is_screen_unchanged(self) -> Bool {
-  last = (@left?.cursor else @cursor) else return @plan is none
+  last = (@timeline.left?.cursor else @cursor) else return @plan is none
   @plan is some(whole) and last.whole().has_same_order(Cursor(whole).whole())
 }
 
@@ -643,14 +616,16 @@ spec fn is_same_screen(one: Cursor, other: Cursor) -> Bool {
 // The item that a press at this time is for. There's none between scans, or if the press is so old
 // that its item has been forgotten.
 fn Scanner.aimed_at(self, time: MonotonicTime) -> Cursor? {
-  if time >= @grace_end() { return @cursor }
-  left = try @left
-  if left.from <= time < left.until { left.cursor } else { none }
+  match @timeline.target(time) {
+    :lit_item => @cursor
+    :item_just_left(turn) => turn.cursor
+    :too_soon | :too_old => none
+  }
 }
 
 // Whether a press at this time is for the item just left, and that was dark when its turn ended.
 fn Scanner.is_late_for_dark_turn(self, time: MonotonicTime) -> Bool {
-  time < @grace_end() and @left is some(turn) and not turn.was_lit
+  @timeline.target(time) is :item_just_left(turn) and not turn.was_lit
 }
 
 // Whether a tick has backed out for a hold whose switch is still down.
@@ -658,18 +633,13 @@ fn Scanner.has_backed_out(self) -> Bool { @hold is some(hold) and hold.stage is 
 
 // Whether a press or a hold that begins at this time counts.
 fn Scanner.is_listening(self, time: MonotonicTime) -> Bool {
-  @hold is none and time >= @quiet_end and not @is_too_soon(time)
-}
-
-// Whether this time is in the grace period of a `start`, and isn't for the item just left.
-fn Scanner.is_too_soon(self, time: MonotonicTime) -> Bool {
-  @start_grace is some(span) and span.has(time) and @aimed_at(time) is none
+  @hold is none and not @timeline.ignores(time)
 }
 
 // The time from which a turn is counted. After a change of speed, that's once presses count for it.
-spec fn Scanner.counted_from(self) -> MonotonicTime {
-  change = @retimed else return max(@since, @quiet_end)
-  max(change.at, max(@grace_end(), @quiet_end))
+spec fn Scanner.full_turn_from(self) -> MonotonicTime {
+  change = @timeline.retimed else return max(@timeline.since, @timeline.quiet_end)
+  max(change.at, max(@timeline.grace_end(), @timeline.quiet_end))
 }
 
 // Whether every switch is up.
@@ -677,32 +647,28 @@ spec fn Scanner.is_released(self) -> Bool {
   @hold is none and not (@held.has(:select) or @held.has(:next) or @held.has(:back))
 }
 
-// When presses begin to count for the lit item.
-fn Scanner.grace_end(self) -> MonotonicTime {
-  max(@since, max(@left?.until else @since, @start_grace?.until else @since))
-}
-
-fn Scanner.move_to(edit self, take cursor: Cursor?, now: MonotonicTime, take left: Turn? = none) {
+fn Scanner.move_to(
+  edit self,
+  take cursor: Cursor?,
+  now: MonotonicTime,
+  take left: PastTurn? = none,
+) {
   proved require if cursor is some(here) and left is some(turn) {
     is_same_screen(turn.cursor, here)
   }
 
   proved require if left is some(turn) {
-    @settings.timing is some(pace) and turn.until == max(now, @since) + pace.grace
+    @settings.timing is some(pace) and turn.span.until == max(now, @timeline.since) + pace.grace
   }
 
-  // A press may have waited in a queue while the timer moved. Its turn mustn't date from before
-  // that, or the presses behind it would choose an item that nobody had seen.
-  (@cursor, @since, @retimed, @left) = (cursor, max(now, @since), none, left)
-  @start_grace = none
+  @cursor = cursor
+  @timeline.begin_turn(now, left)
 }
 
 fn Scanner.begin_quiet_time(edit self, now: MonotonicTime) {
   proved require @hold is none
 
-  // Whatever is stamped before the end is ignored, since it may be from an earlier quiet time. So
-  // a quiet time of zero mustn't set one, or it would drop presses that waited in a queue.
-  if @settings.quiet_time > 0s { @quiet_end = now + @settings.quiet_time }
+  @timeline.begin_quiet_time(now, @settings.quiet_time)
 }
 
 fn Scanner.outcome(self) -> Outcome {

@@ -82,7 +82,7 @@ test "bad settings and repeated ids are refused" {
 
 // Lets this many deadlines pass, and returns the time of the last.
 fn Scanner.wait(edit self, turns: Int) -> MonotonicTime {
-  var now = @since
+  var now = @timeline.since
   for _ in 0..turns {
     now = @deadline() else panic("the scan ended early")
     _ = @tick(now)

@@ -21,15 +21,15 @@ fn hold_is_a_press(
   spec before = old scanner
   spec quiet_time = before.settings.quiet_time
   claim if result.0 is not none or not identical(scanner.cursor, before.cursor) {
-    scanner.since == max(max(up, down), before.since)
-      and scanner.retimed is none
-      and scanner.left is none
-      and (quiet_time == 0s or scanner.quiet_end == max(up, down) + quiet_time)
+    scanner.timeline.since == max(max(up, down), before.timeline.since)
+      and scanner.timeline.retimed is none
+      and scanner.timeline.left is none
+      and (quiet_time == 0s or scanner.timeline.quiet_end == max(up, down) + quiet_time)
   }
 
   // If the single press would have left the turn running, so does the hold.
-  claim if down > before.since and twin.since == before.since {
-    is_undisturbed(scanner, before) and scanner.retimed == before.retimed
+  claim if down > before.timeline.since and twin.timeline.since == before.timeline.since {
+    is_undisturbed(scanner, before) and scanner.timeline.retimed == before.timeline.retimed
   }
 
   length = max(up, down) - down
@@ -73,10 +73,10 @@ fn hold_does_one_thing(
       and scanner.enabled.has(id)
       and length >= scanner.settings.least_hold
       and (if scanner.settings.back_hold is some(long) { length < long })
-      and if down >= before.grace_end() {
+      and if down >= before.timeline.grace_end() {
         before.highlight() == :control(id)
       } else {
-        before.left is some(turn)
+        before.timeline.left is some(turn)
           and turn.was_lit
           and turn.cursor.item() is :control(control)
           and control.id == id
@@ -150,22 +150,19 @@ fn make(edit scanner: Scanner, call: Call) -> Text? {
 spec fn would_count(scanner: Scanner, switch: Switch, down: MonotonicTime) -> Bool {
   not scanner.held.has(switch)
     and scanner.hold is none
-    and down >= scanner.quiet_end
-    and not scanner.is_too_soon(down)
+    and down >= scanner.timeline.quiet_end
+    and scanner.timeline.target(down) is not :too_soon
 }
 
 // Whether the highlight, its turn, its grace period and the quiet time are as they were.
 spec fn is_undisturbed(after: Scanner, before: Scanner) -> Bool {
-  identical(after.cursor, before.cursor)
-    and after.since == before.since
-    and identical(after.left, before.left)
-    and after.start_grace == before.start_grace
-    and after.quiet_end == before.quiet_end
+  identical(after.cursor, before.cursor) and after.timeline.is_same_but_for_speed(before.timeline)
 }
 
 // Whether the turn is timed as it was, unless one of these calls gave a timing.
 spec fn keeps_speed(after: Scanner, before: Scanner, calls: [Call]) -> Bool {
-  (after.retimed == before.retimed and after.settings.timing == before.settings.timing)
+  (after.timeline.retimed == before.timeline.retimed
+      and after.settings.timing == before.settings.timing)
     or any call in calls { call is :set_timing(_, _) }
 }
 

@@ -137,7 +137,7 @@ spec fn steps_left(position: Cursor?, id: Str) -> Int {
 // Presses as soon as any grace period and quiet time are over. A hold lasts just the least hold,
 // and needs the clock's range to have room for that.
 fn work(edit scanner: Scanner, switch: Switch, by_holds: Bool) -> Outcome {
-  now = max(scanner.grace_end(), scanner.quiet_end)
+  now = max(scanner.timeline.grace_end(), scanner.timeline.quiet_end)
   lifted = now + scanner.settings.least_hold
   if not by_holds or lifted == MonotonicTime.distant_future() { return scanner.press(now, switch) }
   _ = scanner.down(now, switch)
@@ -250,10 +250,10 @@ fn press_after_move(
   activated = scanner.press(pressed, switch).activated
   is_ignored = activated is none and scanner.cursor == after.cursor
 
-  if pressed < before.quiet_end { return is_ignored }
+  if pressed < before.timeline.quiet_end { return is_ignored }
 
   // A press that's for nothing may still begin a scan, if none is under way.
-  if pressed < before.grace_end() {
+  if pressed < before.timeline.grace_end() {
     return if after.is_scanning() { is_ignored } else { activated is none }
   }
 

@@ -12,20 +12,21 @@ fn restart_keeps_aim(
   switch: Switch,
 ) -> (Text?, Text?) {
   proved require identical(scanner, twin) and scanner.hold is none and scanner.is_screen_unchanged()
-  proved require scanner.left is some(turn) and turn.from <= pressed < turn.until
-  claim result.0 == result.1 and identical(scanner.left, twin.left)
+  proved require scanner.timeline.left is some(turn) and turn.span.from <= pressed < turn.span.until
+  claim result.0 == result.1 and identical(scanner.timeline.left, twin.timeline.left)
 
   // A press that takes effect ends the grace period.
-  claim if twin.left is none { identical(scanner.cursor, twin.cursor) }
+  claim if twin.timeline.left is none { identical(scanner.cursor, twin.cursor) }
 
   for now in restarts {
     invariant identical(scanner, Scanner {
       ..twin,
       cursor: scanner.cursor,
-      since: scanner.since,
-      retimed: scanner.retimed,
-      start_grace: scanner.start_grace,
+      timeline: scanner.timeline,
     })
+
+    invariant identical(scanner.timeline.left, twin.timeline.left)
+      and scanner.timeline.quiet_end == twin.timeline.quiet_end
 
     _ = scanner.start(now)
   }
@@ -41,13 +42,15 @@ fn start_is_protected(edit scanner: Scanner, now: MonotonicTime, calls: [Call]) 
 
   _ = scanner.start(now)
   spec first = scanner.cursor
-  from = max(scanner.since, scanner.left?.until else scanner.since)
-  until = scanner.since + (scanner.settings.timing?.grace else 0s)
+  from = max(scanner.timeline.since, scanner.timeline.left?.span.until else scanner.timeline.since)
+  until = scanner.timeline.since + (scanner.settings.timing?.grace else 0s)
   for call in calls {
     invariant identical(scanner.cursor, first)
     invariant scanner.hold is none or scanner.has_backed_out()
-    invariant scanner.start_grace is some(span) and span.from <= from and until <= span.until
-    invariant if scanner.left is some(turn) { turn.until <= from }
+    invariant scanner.timeline.start_grace is some(span)
+      and span.from <= from
+      and until <= span.until
+    invariant if scanner.timeline.left is some(turn) { turn.span.until <= from }
 
     if call.stamp() is some(made) and not (from <= made < until) { continue }
     if make(edit scanner, call) is some(activated) { return activated }

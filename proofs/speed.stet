@@ -16,14 +16,17 @@ fn speed_keeps_aim(
 ) -> (Text?, Text?) {
   proved require identical(scanner, twin)
   claim result.0 == result.1 and identical(scanner.cursor, twin.cursor)
-  claim scanner.since == twin.since and scanner.quiet_end == twin.quiet_end
+  claim scanner.timeline.since == twin.timeline.since
+    and scanner.timeline.quiet_end == twin.timeline.quiet_end
 
   for change in changes {
     invariant identical(scanner, Scanner {
       ..twin,
       settings: Settings { ..twin.settings, timing: scanner.settings.timing },
-      retimed: scanner.retimed,
+      timeline: scanner.timeline,
     })
+
+    invariant scanner.timeline.is_same_but_for_speed(twin.timeline)
 
     _ = scanner.set_timing(change.now, change.timing) catch _ {}
   }
@@ -49,7 +52,7 @@ fn change_leaves_a_full_turn(
   if scanner.hold is not none or scanner.settings.timing == timing { return true }
   _ = scanner.set_timing(changed, timing) catch _ { return true }
   var began = changed
-  if restarted is some(now) and max(now, scanner.since) < scanner.grace_end() {
+  if restarted is some(now) and max(now, scanner.timeline.since) < scanner.timeline.grace_end() {
     _ = scanner.start(now)
     began = now
   }
