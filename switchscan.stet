@@ -109,7 +109,7 @@ pub type Scanner {
 type Hold {
   switch: Switch,
   down: MonotonicTime,
-  // Whether the person hadn't seen that item lit by then.
+  // Whether that item was dark at the down.
   was_dark: Bool,
   stage: Stage = :aiming,
 }
@@ -321,7 +321,7 @@ pub fn Scanner.tick(edit self, now: MonotonicTime) -> Outcome {
     if aim is some(cursor) { @move_to(cursor.leave(), now) }
   } else if @cursor is some(cursor) and @settings.timing is some(timing) {
     span = Span { from: @timeline.grace_end(), until: now + timing.grace }
-    left = PastTurn { cursor, span, was_lit: @offers(cursor.item()) }
+    left = PastTurn { cursor, span, was_dark: @was_dark(now) }
     @move_to(@step_from(cursor), now, left)
   }
 
@@ -383,7 +383,7 @@ pub fn Scanner.press(edit self, now: MonotonicTime, switch: Switch = :select) ->
   }
 
   if not @is_listening(now) { return @outcome() }
-  @act(switch, aimed: now, was_dark: @is_late_for_dark_turn(now), now: now)
+  @act(switch, aimed: now, now: now)
 }
 
 // Reports that a switch went down at `now`. That begins a hold, which is aimed at the item that a
@@ -409,9 +409,7 @@ pub fn Scanner.down(edit self, now: MonotonicTime, switch: Switch = :select) -> 
   is_repeat = @held.has(switch)
   @held.add(switch)
   if not is_repeat and @is_listening(now) {
-    was_dark =
-      @is_late_for_dark_turn(now) or (now >= @timeline.grace_end() and @highlight() is :nothing)
-    @hold = Hold { switch, down: now, was_dark }
+    @hold = Hold { switch, down: now, was_dark: @was_dark(now) }
   }
 
   @outcome()
@@ -452,8 +450,8 @@ pub fn Scanner.up(edit self, now: MonotonicTime, switch: Switch = :select) -> Ou
 
   ended = max(now, hold.down)
   match hold.stage {
-    :aiming => if @meaning(switch, ended - hold.down) is some(pressed) {
-      return @act(pressed, aimed: hold.down, was_dark: hold.was_dark, now: ended)
+    :aiming => if hold.meaning(ended, @settings) is some(pressed) {
+      return @act(pressed, aimed: hold.down, now: ended)
     }
     :backed_out => {
       @timeline.resume(ended)
@@ -465,24 +463,18 @@ pub fn Scanner.up(edit self, now: MonotonicTime, switch: Switch = :select) -> Ou
   @outcome()
 }
 
-// The switch that a hold of this length is a press of. It's none for a brush.
-fn Scanner.meaning(self, switch: Switch, length: Duration) -> Switch? {
-  if length < @settings.least_hold { return none }
-  if switch is :select and @settings.back_hold is some(long) and length >= long {
-    :back
-  } else {
-    switch
-  }
+// The switch that a hold is a press of, if it ends at `up`. It's none for a brush, and for
+// selecting an item that was dark, even if that's been enabled since.
+fn Hold.meaning(self, up: MonotonicTime, chosen: Settings) -> Switch? {
+  length = up - @down
+  if length < chosen.least_hold { return none }
+  if @switch is not :select { return @switch }
+  if chosen.back_hold is some(long) and length >= long { return :back }
+  if @was_dark { none } else { :select }
 }
 
 // Carries out a press at `now`, on the item that it was for at the time `aimed`.
-fn Scanner.act(
-  edit self,
-  switch: Switch,
-  aimed: MonotonicTime,
-  was_dark: Bool,
-  now: MonotonicTime,
-) -> Outcome {
+fn Scanner.act(edit self, switch: Switch, aimed: MonotonicTime, now: MonotonicTime) -> Outcome {
   proved require @hold is none
 
   cursor = @aimed_at(aimed) else {
@@ -492,8 +484,7 @@ fn Scanner.act(
     return @outcome()
   }
 
-  // Nobody can have meant an item that had its turn in the dark, even if it's been enabled since.
-  if switch is :select and (was_dark or not @offers(cursor.item())) { return @outcome() }
+  if switch is :select and not @can_select(aimed) { return @outcome() }
 
   activated = if switch is :select and cursor.item() is :control(control) {
     some(control.id)
@@ -623,9 +614,22 @@ fn Scanner.aimed_at(self, time: MonotonicTime) -> Cursor? {
   }
 }
 
-// Whether a press at this time is for the item just left, and that was dark when its turn ended.
-fn Scanner.is_late_for_dark_turn(self, time: MonotonicTime) -> Bool {
-  @timeline.target(time) is :item_just_left(turn) and not turn.was_lit
+// Whether a press at this time is for an item that the person couldn't see. The timer asks this
+// as it leaves an item, and a hold as it goes down, since the controls may change afterward.
+fn Scanner.was_dark(self, time: MonotonicTime) -> Bool {
+  match @timeline.target(time) {
+    :lit_item => @cursor is some(cursor) and not @offers(cursor.item())
+    :item_just_left(turn) => turn.was_dark
+    :too_soon | :too_old => false
+  }
+}
+
+// Whether the item that a press at this time is for was seen, and is still enabled.
+fn Scanner.can_select(self, time: MonotonicTime) -> Bool {
+  if @was_dark(time) { return false }
+
+  // For the lit item, being seen and being enabled are the same.
+  @timeline.target(time) is not :item_just_left(turn) or @offers(turn.cursor.item())
 }
 
 // Whether a tick has backed out for a hold whose switch is still down.

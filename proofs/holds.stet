@@ -77,7 +77,7 @@ fn hold_does_one_thing(
         before.highlight() == :control(id)
       } else {
         before.timeline.left is some(turn)
-          and turn.was_lit
+          and not turn.was_dark
           and turn.cursor.item() is :control(control)
           and control.id == id
       }

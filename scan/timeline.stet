@@ -12,8 +12,8 @@ pub data PastTurn {
   cursor: Cursor,
   // When presses are for it, which is up to the end of its grace period.
   span: Span,
-  // Whether it had any control to light when its turn ended.
-  was_lit: Bool,
+  // Whether it had no control to light when its turn ended.
+  was_dark: Bool,
 }
 
 pub data SpeedChange {
