@@ -11,7 +11,9 @@ part proofs/holds, proofs/laws, proofs/restarts, proofs/speed, proofs/steps
 import ./scan/controls
 import ./scan/cursor { Cursor, Passes }
 import ./scan/layout
+import ./scan/plan { plan_for }
 import ./scan/settings
+import ./scan/switches { Hold }
 import ./scan/timeline { PastTurn, Span, Timeline }
 import ./scan/tree { Item }
 import ./scan/usage
@@ -24,12 +26,7 @@ pub type Settings = settings.Settings
 pub type Order = settings.Order
 pub type Timing = settings.Timing
 pub type BadSetting = settings.BadSetting
-
-// What a switch does. Everyone needs `select`, and without a timer they need `next` too.
-pub type Switch =
-  | select  // Goes into the highlighted group, or activates the control and ends the scan.
-  | next    // Moves the highlight on.
-  | back    // Leaves the group at once, or ends the scan if it's in the outermost one.
+pub type Switch = switches.Switch
 
 // The ids of the controls to light up.
 pub type Highlight = nothing | control(Text) | group(List<Text>)
@@ -105,20 +102,6 @@ pub type Scanner {
   }
   claim every pub method except [down, up] { identical(@held, old @held) }
 
-// The highlight stands still during a hold, so the time of its down says which item it's aimed at.
-type Hold {
-  switch: Switch,
-  down: MonotonicTime,
-  // Whether that item was dark at the down.
-  was_dark: Bool,
-  stage: Stage = :aiming,
-}
-
-type Stage =
-  | aiming      // The hold has done nothing yet.
-  | backed_out  // A tick at the back hold left the group. The up begins the lit item's turn.
-  | spent       // That tick found no group to leave.
-
 // Makes a scanner that rests until a press, or a call of `start`.
 pub fn Scanner.new(all: [Control], take chosen: Settings = Settings {}) -> Scanner
     fails BadSetting | DuplicateId {
@@ -164,32 +147,6 @@ pub fn Scanner.update(edit self, all: [Control]) -> Outcome fails DuplicateId {
   controls.check_ids(all)
   (@plan, @enabled) = (plan_for(all, @settings), controls.enabled_ids(all))
   @outcome()
-}
-
-fn plan_for(all: [Control], chosen: Settings) -> Item? {
-  claim every id: Text {
-    if controls.is_enabled_in(all, id) { result is some(whole) and whole.copies(id) > 0 }
-  }
-
-  // Every layout is reordered if the person chose that, and none is if they didn't.
-  spec offered = all.filter(control => control.is_enabled)
-  claim (result is none) == offered.is_empty()
-  claim if result is some(whole) {
-    match chosen.order {
-      :by_usage => identical(whole, usage.reorder(layout.arrange(offered, chosen.layout)))
-        and usage.has_same_groups(whole, layout.arrange(offered, chosen.layout))
-        and usage.is_most_used_first(whole)
-      :by_position => identical(whole, layout.arrange(offered, chosen.layout))
-    }
-  }
-
-  enabled = all.filter(control => control.is_enabled)
-  if enabled.is_empty() { return none }
-  whole = layout.arrange(enabled, chosen.layout)
-  match chosen.order {
-    :by_usage => usage.reorder(whole)
-    :by_position => whole
-  }
 }
 
 // Changes the speed, or with none turns the timer off. The item that's lit stays lit, and gets a
@@ -463,16 +420,6 @@ pub fn Scanner.up(edit self, now: MonotonicTime, switch: Switch = :select) -> Ou
   @outcome()
 }
 
-// The switch that a hold is a press of, if it ends at `up`. It's none for a brush, and for
-// selecting an item that was dark, even if that's been enabled since.
-fn Hold.meaning(self, up: MonotonicTime, chosen: Settings) -> Switch? {
-  length = up - @down
-  if length < chosen.least_hold { return none }
-  if @switch is not :select { return @switch }
-  if chosen.back_hold is some(long) and length >= long { return :back }
-  if @was_dark { none } else { :select }
-}
-
 // Carries out a press at `now`, on the item that it was for at the time `aimed`.
 fn Scanner.act(edit self, switch: Switch, aimed: MonotonicTime, now: MonotonicTime) -> Outcome {
   proved require @hold is none
@@ -552,11 +499,7 @@ pub fn Scanner.deadline(self) -> MonotonicTime? {
     @timeline.grace_end() < due and @timeline.quiet_end < due
   }
 
-  if @hold is some(hold) {
-    if hold.switch is not :select or hold.stage is not :aiming { return none }
-    return hold.down + try @settings.back_hold
-  }
-
+  if @hold is some(hold) { return hold.deadline(@settings) }
   cursor = try @cursor
   timing = try @settings.timing
   pause = if cursor.is_at_first_item() { timing.first_pause } else { 0s }
