@@ -6,6 +6,7 @@
 
 pub module
 
+part scanner/moves, scanner/presses, scanner/terms
 part proofs/holds, proofs/laws, proofs/restarts, proofs/speed, proofs/steps
 
 import ./scan/controls
@@ -60,23 +61,29 @@ pub type Scanner {
   held: Set<Switch> = Set(),
   hold: Hold? = none,
 }
+  // The person's settings are valid, and they last.
   claim @settings.problem() is none
-  claim every id in @enabled { @plan is some(whole) and whole.copies(id) > 0 }
-  claim if @cursor is some(here) and @timeline.left is some(turn) {
-    is_same_screen(turn.cursor, here)
-  }
-  // A scan keeps its order until it ends, or the program starts another.
-  claim every pub method except [start] {
-    if old @cursor is some(before) and @cursor is some(after) { is_same_screen(after, before) }
-  }
-  // The person's settings last, and only `update` changes what the next scan goes through.
   claim every pub method except [set_timing] { identical(@settings, old @settings) }
+
+  // The next scan has every enabled control, in the person's order, and only `update` changes it.
+  claim every id in @enabled { @plan is some(whole) and whole.copies(id) > 0 }
+  claim if @settings.order is :by_usage and @plan is some(whole) { usage.is_most_used_first(whole) }
   claim every pub method except [update] {
     identical(@plan, old @plan) and identical(@enabled, old @enabled)
   }
-  claim if @settings.order is :by_usage and @plan is some(whole) { usage.is_most_used_first(whole) }
+
+  // A scan keeps its order until it ends, or the program starts another. A late press keeps it too.
+  claim every pub method except [start] {
+    if old @cursor is some(before) and @cursor is some(after) { is_same_screen(after, before) }
+  }
+
+  claim if @cursor is some(here) and @timeline.left is some(turn) {
+    is_same_screen(turn.cursor, here)
+  }
+
   // No turn is backdated to a time when something else was lit.
   claim every pub method { @timeline.since >= old @timeline.since }
+
   // Only a change of speed begins a turn again, and never from before it began.
   claim every pub method except [set_timing] {
     if @timeline.retimed is some(change) {
@@ -84,23 +91,27 @@ pub type Scanner {
         and (change.at == earlier.at or change.at == @timeline.since)
     }
   }
+
   // A grace period is no longer than the one in the settings, unless they changed during it.
   claim @timeline.grace_end() <= @timeline.since + (@settings.timing?.grace else 0s)
     or (@timeline.retimed is some(change) and @timeline.grace_end() <= change.grace.until)
-  // Only a press sets a quiet time, and it's never cut short.
+
+  // Only a press sets a quiet time, and only if the person chose one. It's never cut short.
   claim every pub method except [press, up] { @timeline.quiet_end == old @timeline.quiet_end }
-  claim every pub method { @timeline.quiet_end >= old @timeline.quiet_end }
-  claim if @hold is some(hold) { @held.has(hold.switch) and hold.down >= @timeline.quiet_end }
-  // A hold that's ignored stays so until its switch comes up.
-  claim every pub method {
-    if @hold is some(hold) and (old @held).has(hold.switch) { (old @hold)?.switch == hold.switch }
-  }
-  // Nothing is ignored for a caller who sets no quiet time and reports no down.
   claim if @settings.quiet_time == 0s { @timeline.quiet_end == MonotonicTime.distant_past() }
+  claim every pub method { @timeline.quiet_end >= old @timeline.quiet_end }
+
+  // Only the caller's reports say which switches are down, and only a down begins a hold.
+  claim every pub method except [down, up] { identical(@held, old @held) }
   claim every pub method except [down] {
     if old @hold is none { @hold is none }
   }
-  claim every pub method except [down, up] { identical(@held, old @held) }
+
+  // A hold that counts began clear of quiet time. One that's ignored stays so until its up.
+  claim if @hold is some(hold) { @held.has(hold.switch) and hold.down >= @timeline.quiet_end }
+  claim every pub method {
+    if @hold is some(hold) and (old @held).has(hold.switch) { (old @hold)?.switch == hold.switch }
+  }
 
 // Makes a scanner that rests until a press, or a call of `start`.
 pub fn Scanner.new(all: [Control], take chosen: Settings = Settings {}) -> Scanner
@@ -222,7 +233,7 @@ pub fn Scanner.start(edit self, now: MonotonicTime) -> Outcome {
 
   // Comparing screens visits every control, so it's skipped if there's no grace period to keep.
   keeps_grace = @timeline.has_grace_to_keep(now) and @is_screen_unchanged()
-  if not @has_backed_out() { @hold = none }
+  @cancel_hold()
 
   // This isn't `move_to`, since a move would end the grace periods that a restart has to keep.
   @cursor = @plan.map(whole => Cursor(whole))
@@ -236,7 +247,7 @@ pub fn Scanner.stop(edit self) -> Outcome {
   claim not @is_scanning() and @timeline.left is none and @timeline.start_grace is none
   claim identical(@hold, if (old self).has_backed_out() { old @hold } else { none })
 
-  if not @has_backed_out() { @hold = none }
+  @cancel_hold()
   @move_to(none, @timeline.since)
   @outcome()
 }
@@ -420,36 +431,6 @@ pub fn Scanner.up(edit self, now: MonotonicTime, switch: Switch = :select) -> Ou
   @outcome()
 }
 
-// Carries out a press at `now`, on the item that it was for at the time `aimed`.
-fn Scanner.act(edit self, switch: Switch, aimed: MonotonicTime, now: MonotonicTime) -> Outcome {
-  proved require @hold is none
-
-  cursor = @aimed_at(aimed) else {
-    if @is_scanning() or switch is :back { return @outcome() }
-    if @plan is not none { @begin_quiet_time(now) }
-    @move_to(@plan.map(whole => Cursor(whole)), now)
-    return @outcome()
-  }
-
-  if switch is :select and not @can_select(aimed) { return @outcome() }
-
-  activated = if switch is :select and cursor.item() is :control(control) {
-    some(control.id)
-  } else {
-    none
-  }
-
-  destination = match switch {
-    :select => cursor.enter()
-    :next => @step_from(cursor)
-    :back => cursor.leave()
-  }
-
-  @move_to(destination, now)
-  @begin_quiet_time(now)
-  Outcome { ..@outcome(), activated }
-}
-
 pub fn Scanner.is_scanning(self) -> Bool { @cursor is not none }
 
 pub fn Scanner.highlight(self) -> Highlight {
@@ -509,114 +490,6 @@ pub fn Scanner.deadline(self) -> MonotonicTime? {
 // How many turns of the highlight a choice takes on average, for comparing layouts. It's none until
 // an enabled control has been used.
 pub fn Scanner.expected_steps(self) -> F64? { usage.expected_steps(try @plan) }
-
-// Whether an item still has a control that's enabled.
-fn Scanner.offers(self, item: Item) -> Bool {
-  claim result == any id in @enabled { item.copies(id) > 0 }
-
-  // This stops at the first one, since each move may ask it of the whole screen.
-  match item {
-    :control(control) => @enabled.has(control.id)
-    :group(group) => group.items.any(inner => @offers(inner))
-  }
-}
-
-// Where the timer or the next switch moves the highlight to.
-fn Scanner.step_from(self, cursor: Cursor) -> Cursor? {
-  claim if any id in @enabled { Item.group(cursor.group).copies(id) > 0 } {
-    identical(result, cursor.next(@settings.passes))
-  } else {
-    identical(result, cursor.leave())
-  }
-
-  // The lit item usually settles it, however much of a large group is disabled.
-  if @offers(cursor.item()) or @offers(:group(cursor.group)) {
-    cursor.next(@settings.passes)
-  } else {
-    cursor.leave()
-  }
-}
-
-// Whether a new scan would go through the same controls as the last, in the same groups and order.
-fn Scanner.is_screen_unchanged(self) -> Bool {
-  last = (@timeline.left?.cursor else @cursor) else return @plan is none
-  @plan is some(whole) and last.whole().has_same_order(Cursor(whole).whole())
-}
-
-spec fn is_same_screen(one: Cursor, other: Cursor) -> Bool {
-  identical(one.whole(), other.whole()) or one.whole().has_same_order(other.whole())
-}
-
-// The item that a press at this time is for. There's none between scans, or if the press is so old
-// that its item has been forgotten.
-fn Scanner.aimed_at(self, time: MonotonicTime) -> Cursor? {
-  match @timeline.target(time) {
-    :lit_item => @cursor
-    :item_just_left(turn) => turn.cursor
-    :too_soon | :too_old => none
-  }
-}
-
-// Whether a press at this time is for an item that the person couldn't see. The timer asks this
-// as it leaves an item, and a hold as it goes down, since the controls may change afterward.
-fn Scanner.was_dark(self, time: MonotonicTime) -> Bool {
-  match @timeline.target(time) {
-    :lit_item => @cursor is some(cursor) and not @offers(cursor.item())
-    :item_just_left(turn) => turn.was_dark
-    :too_soon | :too_old => false
-  }
-}
-
-// Whether the item that a press at this time is for was seen, and is still enabled.
-fn Scanner.can_select(self, time: MonotonicTime) -> Bool {
-  if @was_dark(time) { return false }
-
-  // For the lit item, being seen and being enabled are the same.
-  @timeline.target(time) is not :item_just_left(turn) or @offers(turn.cursor.item())
-}
-
-// Whether a tick has backed out for a hold whose switch is still down.
-fn Scanner.has_backed_out(self) -> Bool { @hold is some(hold) and hold.stage is :backed_out }
-
-// Whether a press or a hold that begins at this time counts.
-fn Scanner.is_listening(self, time: MonotonicTime) -> Bool {
-  @hold is none and not @timeline.ignores(time)
-}
-
-// The time from which a turn is counted. After a change of speed, that's once presses count for it.
-spec fn Scanner.full_turn_from(self) -> MonotonicTime {
-  change = @timeline.retimed else return max(@timeline.since, @timeline.quiet_end)
-  max(change.at, max(@timeline.grace_end(), @timeline.quiet_end))
-}
-
-// Whether every switch is up.
-spec fn Scanner.is_released(self) -> Bool {
-  @hold is none and not (@held.has(:select) or @held.has(:next) or @held.has(:back))
-}
-
-fn Scanner.move_to(
-  edit self,
-  take cursor: Cursor?,
-  now: MonotonicTime,
-  take left: PastTurn? = none,
-) {
-  proved require if cursor is some(here) and left is some(turn) {
-    is_same_screen(turn.cursor, here)
-  }
-
-  proved require if left is some(turn) {
-    @settings.timing is some(pace) and turn.span.until == max(now, @timeline.since) + pace.grace
-  }
-
-  @cursor = cursor
-  @timeline.begin_turn(now, left)
-}
-
-fn Scanner.begin_quiet_time(edit self, now: MonotonicTime) {
-  proved require @hold is none
-
-  @timeline.begin_quiet_time(now, @settings.quiet_time)
-}
 
 fn Scanner.outcome(self) -> Outcome {
   Outcome { highlight: @highlight(), activated: none, deadline: @deadline() }
