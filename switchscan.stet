@@ -74,11 +74,13 @@ pub type Scanner {
 
   // A scan keeps its order until it ends, or the program starts another. A late press keeps it too.
   claim every pub method except [start] {
-    if old @cursor is some(before) and @cursor is some(after) { is_same_screen(after, before) }
+    if old @cursor is some(before) and @cursor is some(after) {
+      after.scan_outline() == before.scan_outline()
+    }
   }
 
   claim if @cursor is some(here) and @timeline.left is some(turn) {
-    is_same_screen(turn.cursor, here)
+    turn.cursor.scan_outline() == here.scan_outline()
   }
 
   // No turn is backdated to a time when something else was lit.
@@ -219,20 +221,20 @@ pub fn Scanner.start(edit self, now: MonotonicTime) -> Outcome {
 
   claim identical(
     @timeline.left,
-    if (old self).is_screen_unchanged() { old @timeline.left } else { none },
+    if (old self).would_repeat_last_scan() { old @timeline.left } else { none },
   )
 
   // Presses count as soon as its own grace period is over, and any that it kept.
   spec own_end = max(now, old @timeline.since) + ((old @settings.timing)?.grace else 0s)
   claim @timeline.grace_end()
-    == if (old self).is_screen_unchanged() {
+    == if (old self).would_repeat_last_scan() {
       max(own_end, (old @timeline).grace_end())
     } else {
       own_end
     }
 
   // Comparing screens visits every control, so it's skipped if there's no grace period to keep.
-  keeps_grace = @timeline.has_grace_to_keep(now) and @is_screen_unchanged()
+  keeps_grace = @timeline.has_grace_to_keep(now) and @would_repeat_last_scan()
   @cancel_hold()
 
   // This isn't `move_to`, since a move would end the grace periods that a restart has to keep.

@@ -11,7 +11,9 @@ fn restart_keeps_aim(
   pressed: MonotonicTime,
   switch: Switch,
 ) -> (Text?, Text?) {
-  proved require identical(scanner, twin) and scanner.hold is none and scanner.is_screen_unchanged()
+  proved require identical(scanner, twin)
+    and scanner.hold is none
+    and scanner.would_repeat_last_scan()
   proved require scanner.timeline.left is some(turn) and turn.span.from <= pressed < turn.span.until
   claim result.0 == result.1 and identical(scanner.timeline.left, twin.timeline.left)
 

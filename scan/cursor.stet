@@ -1,5 +1,5 @@
 // Where a scan is among the groups, and how it moves. Nothing here knows about time or switches.
-import ./tree { Group, Item }
+import ./tree { Group, Item, Outline }
 
 pub type Passes = Int where it >= 1
 
@@ -63,6 +63,9 @@ pub fn Cursor.next(self, passes: Passes) -> Cursor? {
 pub fn Cursor.whole(self) -> Frozen<Group> {
   if @outer is some(around) { around.whole() } else { @group }
 }
+
+// The outline of this whole scan, wherever in it the highlight is.
+pub spec fn Cursor.scan_outline(self) -> Outline { Item.group(@whole()).outline() }
 
 // How many groups the scan is in.
 pub spec fn Cursor.depth(self) -> Int {

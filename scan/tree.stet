@@ -35,14 +35,25 @@ pub fn Item.ids(self) -> List<Text> {
   }
 }
 
-// Whether two groups have the same ids in the same groups and order, whatever their places and
-// counts are.
-pub fn Group.has_same_order(self, other: Group) -> Bool {
+// The ids of a scan, in their groups and order. It leaves out places and counts.
+pub spec type Outline = control(Text) | group(List<Outline>)
+
+pub spec fn Item.outline(self) -> Outline {
+  match self {
+    :control(control) => :control(control.id)
+    :group(group) => :group(group.items.map(item => item.outline()))
+  }
+}
+
+// Compares the outlines of two groups, without making them.
+pub fn Group.has_same_outline(self, other: Group) -> Bool {
+  claim result == (@items.map(item => item.outline()) == other.items.map(item => item.outline()))
+
   if @items.size != other.items.size { return false }
   for at, item in @items {
     is_same = match item {
       :control(control) => other.items[at] is :control(twin) and control.id == twin.id
-      :group(group) => other.items[at] is :group(twin) and group.has_same_order(twin)
+      :group(group) => other.items[at] is :group(twin) and group.has_same_outline(twin)
     }
 
     if not is_same { return false }

@@ -9,7 +9,7 @@ fn Scanner.move_to(
   take left: PastTurn? = none,
 ) {
   proved require if cursor is some(here) and left is some(turn) {
-    is_same_screen(turn.cursor, here)
+    turn.cursor.scan_outline() == here.scan_outline()
   }
 
   proved require if left is some(turn) {
@@ -48,7 +48,14 @@ fn Scanner.step_from(self, cursor: Cursor) -> Cursor? {
 }
 
 // Whether a new scan would go through the same controls as the last, in the same groups and order.
-fn Scanner.is_screen_unchanged(self) -> Bool {
+fn Scanner.would_repeat_last_scan(self) -> Bool {
+  claim result
+    == if (@timeline.left?.cursor else @cursor) is some(last) {
+      @plan is some(whole) and last.scan_outline() == Cursor(whole).scan_outline()
+    } else {
+      @plan is none
+    }
+
   last = (@timeline.left?.cursor else @cursor) else return @plan is none
-  @plan is some(whole) and last.whole().has_same_order(Cursor(whole).whole())
+  @plan is some(whole) and last.whole().has_same_outline(Cursor(whole).whole())
 }

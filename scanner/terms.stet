@@ -12,7 +12,3 @@ spec fn Scanner.full_turn_from(self) -> MonotonicTime {
 spec fn Scanner.is_released(self) -> Bool {
   @hold is none and not (@held.has(:select) or @held.has(:next) or @held.has(:back))
 }
-
-spec fn is_same_screen(one: Cursor, other: Cursor) -> Bool {
-  identical(one.whole(), other.whole()) or one.whole().has_same_order(other.whole())
-}
