@@ -7,7 +7,8 @@
 pub module
 
 part scanner/moves, scanner/presses, scanner/terms
-part proofs/holds, proofs/laws, proofs/restarts, proofs/speed, proofs/steps
+part proofs/calls, proofs/holds, proofs/late_presses, proofs/leaving, proofs/person
+part proofs/reaching, proofs/restarts, proofs/speed, proofs/steps
 
 import ./scan/controls
 import ./scan/cursor { Cursor, Passes }

@@ -111,39 +111,11 @@ fn hold_does_one_thing(
   scanner.up(up, switch).activated
 }
 
-// What a scanner may be told, apart from `start` and `stop`.
-type Call =
-  | tick(MonotonicTime)
-  | press(MonotonicTime, Switch)
-  | down(MonotonicTime, Switch)
-  | up(MonotonicTime, Switch)
-  | update(List<Control>)
-  | set_timing(MonotonicTime, Timing?)
-
-fn Call.stamp(self) -> MonotonicTime? {
-  match self {
-    :tick(now) | :press(now, _) | :down(now, _) | :up(now, _) | :set_timing(now, _) => now
-    :update(_) => none
-  }
-}
-
 // Makes a call, unless it would end the hold, and returns what it activated.
 fn call_during(edit scanner: Scanner, held: Switch, call: Call) -> Text? {
   claim if (old scanner.hold)?.switch == held { result is none }
 
-  if call is :up(_, switch) and switch == held { none } else { make(edit scanner, call) }
-}
-
-// Returns what the call activated.
-fn make(edit scanner: Scanner, call: Call) -> Text? {
-  match call {
-    :tick(now) => scanner.tick(now).activated
-    :press(now, switch) => scanner.press(now, switch).activated
-    :down(now, switch) => scanner.down(now, switch).activated
-    :up(now, switch) => scanner.up(now, switch).activated
-    :update(all) => (scanner.update(all).activated) catch _ { none }
-    :set_timing(now, timing) => (scanner.set_timing(now, timing).activated) catch _ { none }
-  }
+  if call is :up(_, switch) and switch == held { none } else { call.send_to(edit scanner) }
 }
 
 // Whether a down would begin a hold that isn't ignored.

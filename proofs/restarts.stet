@@ -55,7 +55,7 @@ fn start_is_protected(edit scanner: Scanner, now: MonotonicTime, calls: [Call]) 
     invariant if scanner.timeline.left is some(turn) { turn.span.until <= from }
 
     if call.stamp() is some(made) and not (from <= made < until) { continue }
-    if make(edit scanner, call) is some(activated) { return activated }
+    if call.send_to(edit scanner) is some(activated) { return activated }
   }
 
   none

@@ -1,4 +1,4 @@
-// Rule 3, for the steps that a person takes through a Scanner. Only here for its claims.
+// Reordering by usage never adds steps. Each function is only here for its claims.
 part of switchscan
 
 // Whether a scanner was made with these controls or given them later, it takes a person no more
