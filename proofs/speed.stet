@@ -39,26 +39,34 @@ fn speed_keeps_aim(
 }
 
 // After a change of speed, there's a whole dwell before the deadline in which selecting activates
-// the lit control. That goes for a scan that the caller starts in the same grace period too.
+// the lit control. That goes for a scan that the caller starts in the same grace period too. This
+// returns what the press activated, and sets `found` to the scanner just before it.
 fn change_leaves_a_full_turn(
   edit scanner: Scanner,
+  edit found: Scanner,
   changed: MonotonicTime,
   timing: Timing,
   restarted: MonotonicTime?,
   pressed: MonotonicTime,
-) -> Bool {
-  claim result
+) -> Text? {
+  proved require scanner.hold is none
 
-  if scanner.hold is not none or scanner.settings.timing == timing { return true }
-  _ = scanner.set_timing(changed, timing) catch _ { return true }
-  var began = changed
-  if restarted is some(now) and max(now, scanner.timeline.since) < scanner.timeline.grace_end() {
-    _ = scanner.start(now)
-    began = now
+  // The timing is new, and isn't refused.
+  proved require scanner.settings.timing != timing
+  proved require Settings { ..scanner.settings, timing }.problem() is none
+  proved require if restarted is some(now) {
+    max(now, scanner.timeline.since) < scanner.timeline.grace_end()
   }
 
-  :control(id) = scanner.highlight() else return true
-  due = scanner.deadline() else return false
-  if due == MonotonicTime.distant_future() or pressed < due - timing.dwell { return true }
-  pressed >= began and scanner.press(pressed).activated == id
+  claim if found.highlight() is :control(id) {
+    found.deadline() is some(due)
+      and if due < MonotonicTime.distant_future() and pressed >= due - timing.dwell {
+        pressed >= (restarted else changed) and result == id
+      }
+  }
+
+  _ = scanner.set_timing(changed, timing) catch _ {}
+  if restarted is some(now) { _ = scanner.start(now) }
+  found = copy scanner
+  scanner.press(pressed).activated
 }
