@@ -1,18 +1,7 @@
-import ./scan/helpers { grid, ms, used }
+import ./scan/screens { grid, used }
+import ./tests/examples { highlight_of, lit, ms, started }
 
-fn Outcome.lit(self) -> Text {
-  match @highlight {
-    :nothing => ""
-    :control(id) => id
-    :group(ids) => ids.join("")
-  }
-}
-
-fn started(picture: Str, chosen: Settings = Settings {}) -> Scanner {
-  var scanner = Scanner(grid(picture), chosen)
-  _ = scanner.start(ms(0))
-  scanner
-}
+fn highlights(turns: [Str]) -> List<Highlight> { turns.map(letters => highlight_of(letters)) }
 
 test "one switch starts a scan, picks a row and picks a control" {
   var scanner = Scanner(grid("ab/cd"))
@@ -31,8 +20,8 @@ test "one switch starts a scan, picks a row and picks a control" {
 
 test "an early tick changes nothing, and a late one skips nothing" {
   var scanner = started("abc")
-  expect scanner.tick(ms(1499)).lit() == "a" and scanner.deadline() == ms(1500)
-  expect scanner.tick(ms(60_000)).lit() == "b" and scanner.deadline() == ms(61_000)
+  expect scanner.tick(ms(1499)) == lit("a", 1500) and scanner.deadline() == ms(1500)
+  expect scanner.tick(ms(60_000)) == lit("b", 61_000) and scanner.deadline() == ms(61_000)
 }
 
 test "if the program misses a deadline, a press is for what's still on the screen" {
@@ -41,15 +30,15 @@ test "if the program misses a deadline, a press is for what's still on the scree
 }
 
 test "waiting backs out of a group, and then ends the scan" {
-  var scanner = started("ab/cd", Settings { passes: 1 }), seen = List<Text>()
+  var scanner = started("ab/cd", Settings { passes: 1 }), seen = List<Highlight>()
   _ = scanner.press(ms(500))
   while scanner.deadline() is some(deadline) {
     outcome = scanner.tick(deadline)
     expect outcome.activated is none
-    seen.push(outcome.lit())
+    seen.push(outcome.highlight)
   }
 
-  expect seen == ["b", "ab", "cd", ""]
+  expect seen == highlights(["b", "ab", "cd", ""])
 }
 
 test "a stopped scan activates nothing" {
@@ -105,11 +94,13 @@ test "the longest times and the most passes work too" {
   expect scanner.deadline() == MonotonicTime.distant_future()
 
   // That start's grace is all but endless, and a scan that a press starts has none.
-  expect scanner.press(ms(0), :next).lit() == "ab"
+  expect scanner.press(ms(0), :next).highlight == highlight_of("ab")
   _ = scanner.stop()
   expect scanner.press(ms(0)).deadline == MonotonicTime.distant_future()
-  expect scanner.press(ms(1), :next).lit() == "cd" and scanner.press(ms(2), :next).lit() == "ab"
-  expect scanner.press(ms(3)).lit() == "a" and scanner.press(ms(4)).activated == "a"
+  expect scanner.press(ms(1), :next).highlight == highlight_of("cd")
+    and scanner.press(ms(2), :next).highlight == highlight_of("ab")
+  expect scanner.press(ms(3)).highlight == highlight_of("a")
+    and scanner.press(ms(4)).activated == "a"
 }
 
 test "with no grace, a press is for the item that's lit" {
@@ -121,7 +112,7 @@ test "with no grace, a press is for the item that's lit" {
 test "a late press enters the row just left, and the next press isn't counted as late" {
   var scanner = started("ab/cd")
   moved = scanner.wait(1)
-  expect scanner.press(moved + 50ms).lit() == "a"
+  expect scanner.press(moved + 50ms) == lit("a", 3050)
   expect scanner.press(moved + 60ms).activated == "a"
 }
 
@@ -196,16 +187,18 @@ test "two switches need no timer, and have no grace period" {
   var scanner = Scanner(grid("ab/cd"), Settings { timing: none })
   expect scanner.press(ms(0), :next)
     == Outcome { highlight: :group(["a", "b"]), activated: none, deadline: none }
-  expect scanner.tick(ms(60_000)).lit() == "ab"
+  expect scanner.tick(ms(60_000)) == lit("ab", none)
   switches: List<Switch> = [:next, :select, :next]
-  expect switches.map(switch => scanner.press(ms(60_000), switch).lit()) == ["cd", "c", "d"]
+  expect switches.map(switch => scanner.press(ms(60_000), switch).highlight)
+    == highlights(["cd", "c", "d"])
   expect scanner.press(ms(60_000)).activated == "d"
 }
 
 test "stepping past the last pass backs out of a group" {
   var scanner = started("ab/cd", Settings { timing: none, passes: 1 })
   switches: List<Switch> = [:select, :next, :next, :next, :next]
-  expect switches.map(switch => scanner.press(ms(0), switch).lit()) == ["a", "b", "ab", "cd", ""]
+  expect switches.map(switch => scanner.press(ms(0), switch).highlight)
+    == highlights(["a", "b", "ab", "cd", ""])
 }
 
 test "a second switch can hurry the timer" {
@@ -217,28 +210,29 @@ test "a second switch can hurry the timer" {
 test "the back switch leaves a group, then ends the scan, and doesn't start one" {
   var scanner = started("ab/cd")
   switches: List<Switch> = [:select, :back, :back, :back]
-  expect switches.map(switch => scanner.press(ms(150), switch).lit()) == ["a", "ab", "", ""]
+  expect switches.map(switch => scanner.press(ms(150), switch).highlight)
+    == highlights(["a", "ab", "", ""])
 }
 
 test "a late press of the back switch doesn't leave two groups" {
   var scanner = started("ab/cd", Settings { passes: 1 })
   _ = scanner.press(ms(500))
   moved = scanner.wait(2)
-  expect scanner.press(moved + 100ms, :back).lit() == "ab"
+  expect scanner.press(moved + 100ms, :back) == lit("ab", 4600)
 }
 
 test "frequent choices come first, unless the person wants a fixed order" {
   (order, first, steps) = each((Order.by_usage, "dc", 2.25), (Order.by_position, "ab", 3.5))
   var scanner = Scanner(used(grid("ab/cd"), [1, 0, 0, 3]), Settings { order })
-  expect scanner.start(ms(0)).lit() == first
+  expect scanner.start(ms(0)) == lit(first, 1500)
   expect scanner.expected_steps() == steps
 }
 
 // Everything that's lit in a new scan, until the highlight has been once round the outermost group.
-fn Scanner.first_pass(edit self) -> Text {
-  var seen: List<Text> = [@start(ms(0)).lit()]
-  while @press(ms(150), :next).lit() != seen[0] { seen.push(@outcome().lit()) }
-  seen.join(" ")
+fn Scanner.first_pass(edit self) -> List<Highlight> {
+  var seen: List<Highlight> = [@start(ms(0)).highlight]
+  while @press(ms(150), :next).highlight != seen[0] { seen.push(@highlight()) }
+  seen
 }
 
 test "the person's layout and order apply from the start, and after an update" {
@@ -254,21 +248,22 @@ test "the person's layout and order apply from the start, and after an update" {
   all = used(grid("abcd/efgh"), [0, 0, 0, 0, 0, 0, 0, 1])
   var made = Scanner(all, chosen), updated = Scanner(grid("xy"), chosen)
   _ = updated.update(all)
-  expect made.first_pass() == expected
-  expect updated.first_pass() == expected
+  turns = highlights(expected.words().list())
+  expect made.first_pass() == turns
+  expect updated.first_pass() == turns
 }
 
 test "new counts wait for the next scan" {
   var scanner = started("ab/cd", Settings { passes: 1 })
   expect scanner.update(used(grid("ab/cd"), [0, 0, 0, 9]))
     == Outcome { highlight: :group(["a", "b"]), activated: none, deadline: ms(1500) }
-  expect scanner.tick(ms(1500)).lit() == "cd"
+  expect scanner.tick(ms(1500)) == lit("cd", 2500)
 
   // The scan ends, but a late press carries it on in the same order.
-  expect scanner.tick(ms(2500)).lit() == ""
-  expect scanner.press(ms(2600)).lit() == "c"
+  expect scanner.tick(ms(2500)) == lit("", none)
+  expect scanner.press(ms(2600)) == lit("c", 4100)
   expect scanner.press(ms(3000)).activated == "c"
-  expect scanner.press(ms(4000)).lit() == "dc"
+  expect scanner.press(ms(4000)) == lit("dc", 5500)
 }
 
 test "a control that's disabled during a scan keeps its turn, but can't be chosen" {
@@ -277,7 +272,7 @@ test "a control that's disabled during a scan keeps its turn, but can't be chose
   dark = Outcome { highlight: :nothing, activated: none, deadline: ms(1500) }
   expect scanner.update(all) == dark
   expect scanner.press(ms(500)) == dark
-  expect scanner.tick(ms(1500)).lit() == "b"
+  expect scanner.tick(ms(1500)) == lit("b", 2500)
   expect scanner.press(ms(1550)).activated is none
   expect scanner.press(ms(2000)).activated == "b"
 }
@@ -285,7 +280,7 @@ test "a control that's disabled during a scan keeps its turn, but can't be chose
 test "a control that's enabled again in its turn can be chosen, on time or late" {
   var scanner = started("abc")
   _ = scanner.update(grid("bc"))
-  expect scanner.update(grid("abc")).lit() == "a"
+  expect scanner.update(grid("abc")) == lit("a", 1500)
   made = if each(false, true) { scanner.wait(1) + 50ms } else { ms(500) }
   expect scanner.press(made).activated == "a"
 }
@@ -304,12 +299,12 @@ test "a group lights only what's left of it, and can't be entered once that's no
   expect scanner.update(grid("bx/cd")).highlight == :group(["b"])
   expect scanner.update(grid("yx/cd")).highlight == :nothing
   _ = scanner.press(ms(500))
-  expect scanner.tick(ms(1500)).lit() == "cd"
-  expect scanner.start(ms(1600)).lit() == "yx"
+  expect scanner.tick(ms(1500)) == lit("cd", 2500)
+  expect scanner.start(ms(1600)) == lit("yx", 3100)
 }
 
 test "an update that's refused changes nothing" {
   var scanner = started("ab")
   expect scanner.update(grid("xx")) fails DuplicateId { id: "x" }
-  expect scanner.start(ms(0)).lit() == "a"
+  expect scanner.start(ms(0)) == lit("a", 1500)
 }

@@ -1,4 +1,4 @@
-import ./helpers { grid }
+import ./screens { grid }
 import ./layout { arrange }
 
 fn start(picture: Str) -> Cursor { Cursor(arrange(grid(picture), :rows)) }

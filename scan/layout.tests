@@ -1,5 +1,5 @@
 import ./controls { Rect }
-import ./helpers { at, grid, outline }
+import ./screens { at, grid, outline }
 
 fn by_rows(controls: [Control]) -> Text { outline(arrange(controls, :rows)) }
 

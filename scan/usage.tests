@@ -1,4 +1,4 @@
-import ./helpers { grid, outline, used }
+import ./screens { grid, outline, used }
 import ./layout { arrange }
 
 test "the most used rows come first, and so do the most used controls in each" {

@@ -1,16 +1,8 @@
 // How a scan gets out of a group that has no enabled control left.
-import switchscan { Outcome, Scanner, Settings }
-import ../scan/helpers as screens { grid, ms }
-import ./helpers { Setup, Step }
-import ./outcomes { lit }
-
-// "a" is lit, with deadline 1800.
-fn in_top_row() -> Scanner {
-  var scanner = Scanner(grid("abc/def"), Settings { order: :by_position })
-  _ = scanner.start(ms(0))
-  expect scanner.press(ms(300)) == lit("a", 1800)
-  scanner
-}
+import switchscan { Outcome, Scanner }
+import ../scan/screens { grid }
+import ./drawn { Setup, Step }
+import ./examples { in_top_row, lit, ms, plain }
 
 fn Scanner.move(edit self, now: Int, by_timer: Bool) -> Outcome {
   if by_timer { @tick(ms(now)) } else { @press(ms(now), :next) }
@@ -18,7 +10,7 @@ fn Scanner.move(edit self, now: Int, by_timer: Bool) -> Outcome {
 
 test "with everything disabled, each move backs out of a group, and the last ends the scan" {
   by_timer = each(true, false)
-  var scanner = in_top_row(), all = grid("abc/def/g")
+  var scanner = in_top_row(plain, entered: 300), all = grid("abc/def/g")
   for edit control in all { control.is_enabled = control.id == "g" }
   _ = scanner.update(all)
   expect scanner.move(1800, by_timer) == lit("", 3300)
@@ -28,7 +20,7 @@ test "with everything disabled, each move backs out of a group, and the last end
 
 test "the next move backs out of a row that's disabled" {
   by_timer = each(true, false)
-  var scanner = in_top_row()
+  var scanner = in_top_row(plain, entered: 300)
   _ = scanner.update(grid(".../def"))
   expect scanner.move(1800, by_timer) == lit("", 3300)
   expect scanner.move(3300, by_timer) == lit("def", 4300)
@@ -36,14 +28,14 @@ test "the next move backs out of a row that's disabled" {
 
 test "dark items keep their turns while their row has an enabled control" {
   by_timer = each(true, false)
-  var scanner = in_top_row()
+  var scanner = in_top_row(plain, entered: 300)
   _ = scanner.update(grid("..c/def"))
   expect scanner.move(1800, by_timer) == lit("", 2800)
   expect scanner.move(2800, by_timer) == lit("c", 3800)
 }
 
 test "a late step doesn't back out of two dark groups" {
-  var scanner = in_top_row()
+  var scanner = in_top_row(plain, entered: 300)
   _ = scanner.update([])
   _ = scanner.tick(ms(1800))
   expect scanner.press(ms(1850), :next) == lit("", 3350)

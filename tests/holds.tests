@@ -1,36 +1,22 @@
-// Examples of holds and quiet time. The numbered tests are the cases that the owner gave.
+// Examples of holds and quiet time.
 import switchscan { Outcome, Scanner, Settings }
-import ../scan/helpers { grid, ms }
-import ./outcomes { chose, lit }
-
-const careful = Settings {
-  order: :by_position,
-  least_hold: 200ms,
-  quiet_time: 300ms,
-  back_hold: 2s,
-}
-
-// The top row is lit, with deadline 1500.
-fn started(chosen: Settings = careful) -> Scanner {
-  var scanner = Scanner(grid("abc/def"), chosen)
-  _ = scanner.start(ms(0))
-  scanner
-}
+import ../scan/screens { grid }
+import ./examples { careful, chose, in_top_row, lit, ms, plain, started, two_rows }
 
 test "a tremor of three presses only starts a scan" {
-  var scanner = Scanner(grid("abc/def"), careful)
+  var scanner = Scanner(grid(two_rows), careful)
   for made in [0, 40, 80] { expect scanner.press(ms(made)) == lit("abc", 1800) }
 }
 
 test "quiet time includes its start but not its end, and an ignored press doesn't lengthen it" {
-  var scanner = started()
+  var scanner = started(two_rows, careful)
   expect scanner.press(ms(500)) == lit("a", 2300)
   expect scanner.press(ms(each(500, 799)), each(:select, :next, :back)) == lit("a", 2300)
   expect scanner.press(ms(800)) == chose("a")
 }
 
 test "quiet time outlasts a scan, and isn't taken out of the next one" {
-  var scanner = started()
+  var scanner = started(two_rows, careful)
   expect scanner.press(ms(500), :back) == lit("", none)
   _ = scanner.stop()
   expect scanner.press(ms(600)) == lit("", none)
@@ -49,36 +35,28 @@ test "a press that has no effect begins no quiet time" {
 }
 
 test "a press from an earlier quiet time starts no scan, however late it's passed" {
-  var scanner = started()
+  var scanner = started(two_rows, careful)
   _ = scanner.press(ms(500))
   expect scanner.press(ms(1000)) == chose("a")
   expect scanner.press(ms(600)) == lit("", none)
 }
 
 test "with no quiet time, a press from before the last one still starts a scan" {
-  var scanner = started(Settings {})
+  var scanner = started(two_rows, Settings {})
   _ = scanner.press(ms(500))
   expect scanner.press(ms(1000)) == chose("a")
   expect scanner.press(ms(600)) == lit("abc", 2500)
 }
 
-// As it is after case 1: "a" is lit, with deadline 3500, and it's quiet until 2000.
-fn in_top_row() -> Scanner {
-  var scanner = started()
-  _ = scanner.down(ms(1400))
-  _ = scanner.up(ms(1700))
-  scanner
-}
-
-test "1: a slow press is for the item that was lit at the down" {
-  var scanner = started()
+test "a slow press is for the item that was lit at the down" {
+  var scanner = started(two_rows, careful)
   expect scanner.down(ms(1400)) == lit("abc", 3400)
   expect scanner.tick(ms(1500)) == lit("abc", 3400)
   expect scanner.up(ms(1700)) == lit("a", 3500)
 }
 
-test "2: a brush leaves the old deadline, even if that's past" {
-  var scanner = started()
+test "a brush leaves the old deadline, even if that's past" {
+  var scanner = started(two_rows, careful)
   _ = scanner.down(ms(400))
   expect scanner.up(ms(599)) == lit("abc", 1500)
   _ = scanner.down(ms(1400))
@@ -86,15 +64,15 @@ test "2: a brush leaves the old deadline, even if that's past" {
   expect scanner.tick(ms(1550)) == lit("def", 2550)
 }
 
-test "2: a hold of just the least hold is a press" {
-  var scanner = started()
+test "a hold of just the least hold is a press" {
+  var scanner = started(two_rows, careful)
   _ = scanner.down(ms(400))
   expect scanner.up(ms(600)) == lit("a", 2400)
 }
 
-test "3: the grace period goes by the down, and outlasts a brush" {
+test "the grace period goes by the down, and outlasts a brush" {
   (down, expected) = each((1649, "a"), (1650, "d"))
-  var scanner = started()
+  var scanner = started(two_rows, careful)
   expect scanner.tick(ms(1500)) == lit("def", 2500)
   _ = scanner.down(ms(1510))
   expect scanner.up(ms(1530)) == lit("def", 2500)
@@ -102,23 +80,23 @@ test "3: the grace period goes by the down, and outlasts a brush" {
   expect scanner.up(ms(2000)) == lit(expected, 3800)
 }
 
-test "4: a hold that begins in quiet time is ignored whole" {
-  var scanner = in_top_row()
+test "a hold that begins in quiet time is ignored whole" {
+  var scanner = in_top_row(careful, entered: 1700)
   expect scanner.down(ms(1999)) == lit("a", 3500)
   expect scanner.down(ms(2100)) == lit("a", 3500)
   expect scanner.tick(ms(3500)) == lit("b", 4500)
   expect scanner.up(ms(4000)) == lit("b", 4500)
 }
 
-test "4: a hold that begins as quiet time ends counts" {
-  var scanner = in_top_row()
+test "a hold that begins as quiet time ends counts" {
+  var scanner = in_top_row(careful, entered: 1700)
   _ = scanner.down(ms(2000))
   expect scanner.up(ms(2200)) == chose("a")
   expect scanner.start(ms(2200)) == lit("abc", 4000)
 }
 
-test "5: the tick backs out of a long hold, and the group's turn dates from the up" {
-  var scanner = in_top_row()
+test "the tick backs out of a long hold, and the group's turn dates from the up" {
+  var scanner = in_top_row(careful, entered: 1700)
   expect scanner.down(ms(2500)) == lit("a", 4500)
   expect scanner.tick(ms(4499)) == lit("a", 4500)
   expect scanner.tick(ms(4500)) == lit("abc", none)
@@ -127,22 +105,22 @@ test "5: the tick backs out of a long hold, and the group's turn dates from the 
   expect scanner.up(ms(9000)) == lit("abc", 10_800)
 }
 
-test "5: without that tick, the up backs out" {
+test "without a tick at the back hold, the up backs out" {
   (up, expected) = each((4500, lit("abc", 6300)), (4499, chose("a")))
-  var scanner = in_top_row()
+  var scanner = in_top_row(careful, entered: 1700)
   _ = scanner.down(ms(2500))
   expect scanner.up(ms(up)) == expected
 }
 
 test "once a tick has backed out, an up with an earlier stamp doesn't select too" {
-  var scanner = in_top_row()
+  var scanner = in_top_row(careful, entered: 1700)
   _ = scanner.down(ms(2500))
   _ = scanner.tick(ms(4500))
   expect scanner.up(ms(3000)) == lit("abc", 6000)
 }
 
 test "a long hold ends a scan from the outermost group, and then it's quiet" {
-  var scanner = started()
+  var scanner = started(two_rows, careful)
   _ = scanner.down(ms(500))
   if each(false, true) { expect scanner.tick(ms(2500)) == lit("", none) }
   expect scanner.up(ms(3000)) == lit("", none)
@@ -151,7 +129,7 @@ test "a long hold ends a scan from the outermost group, and then it's quiet" {
 }
 
 test "between scans, a long hold starts no scan and no quiet time" {
-  var scanner = Scanner(grid("abc/def"), careful)
+  var scanner = Scanner(grid(two_rows), careful)
   expect scanner.down(ms(0)) == lit("", 2000)
   if each(false, true) { expect scanner.tick(ms(2000)) == lit("", none) }
   expect scanner.up(ms(2500)) == lit("", none)
@@ -159,7 +137,7 @@ test "between scans, a long hold starts no scan and no quiet time" {
 }
 
 test "a long hold that's a little late doesn't leave two groups" {
-  var scanner = started(Settings { ..careful, passes: 1 })
+  var scanner = started(two_rows, Settings { ..careful, passes: 1 })
   _ = scanner.press(ms(200))
   for due in [2000, 3000] { _ = scanner.tick(ms(due)) }
   expect scanner.tick(ms(4000)) == lit("abc", 5500)
@@ -169,7 +147,7 @@ test "a long hold that's a little late doesn't leave two groups" {
 }
 
 test "the back hold needs no timer, and is only for select" {
-  var scanner = started(Settings { ..careful, timing: none })
+  var scanner = started(two_rows, Settings { ..careful, timing: none })
   _ = scanner.press(ms(0))
   expect scanner.down(ms(500), :next) == lit("a", none)
   expect scanner.up(ms(5000), :next) == lit("b", none)
@@ -178,7 +156,7 @@ test "the back hold needs no timer, and is only for select" {
 }
 
 test "a hold that has backed out of a row goes on when the caller starts a scan" {
-  var scanner = in_top_row()
+  var scanner = in_top_row(careful, entered: 1700)
   _ = scanner.down(ms(2500))
   _ = scanner.tick(ms(4500))
   expect scanner.start(ms(4600)) == lit("abc", none)
@@ -187,16 +165,16 @@ test "a hold that has backed out of a row goes on when the caller starts a scan"
   expect scanner.press(ms(5300)) == lit("a", 7100)
 }
 
-test "6: a control that's disabled during a hold isn't activated" {
-  var scanner = in_top_row(), all = grid("abc/def")
+test "a control that's disabled during a hold isn't activated" {
+  var scanner = in_top_row(careful, entered: 1700), all = grid("abc/def")
   _ = scanner.down(ms(2500))
   all[0].is_enabled = false
   _ = scanner.update(all)
   expect scanner.up(ms(2800)) == lit("", 3500)
 }
 
-test "6: a hold is ignored once the caller starts a scan" {
-  var scanner = in_top_row()
+test "a hold is ignored once the caller starts a scan" {
+  var scanner = in_top_row(careful, entered: 1700)
   _ = scanner.down(ms(2500))
   expect scanner.start(ms(2600)) == lit("abc", 4100)
   expect scanner.down(ms(each(2650, 2800))) == lit("abc", 4100)
@@ -204,7 +182,7 @@ test "6: a hold is ignored once the caller starts a scan" {
 }
 
 test "a hold starts a scan at its up, unless it's a brush or the caller has stopped" {
-  var scanner = Scanner(grid("abc/def"), careful)
+  var scanner = Scanner(grid(two_rows), careful)
   _ = scanner.down(ms(0))
   expect scanner.up(ms(199)) == lit("", none)
   _ = scanner.down(ms(200))
@@ -215,7 +193,7 @@ test "a hold starts a scan at its up, unless it's a brush or the caller has stop
 }
 
 test "a hold doesn't select what was dark at the down, even if it's enabled again" {
-  var scanner = in_top_row(), down = 2500, unchanged = lit("a", 3500)
+  var scanner = in_top_row(careful, entered: 1700), down = 2500, unchanged = lit("a", 3500)
   _ = scanner.update(grid(".bc/def"))
   if each(false, true) {
     _ = scanner.tick(ms(3500))
@@ -234,7 +212,7 @@ test "a hold enters a group that was lit at the down and is enabled at the up, a
     ("abc/def", "a../...", lit("a", 2600)),
   )
 
-  var scanner = started()
+  var scanner = started(two_rows, careful)
   _ = scanner.update(grid(at_down))
   _ = scanner.down(ms(500))
   _ = scanner.update([])
@@ -243,7 +221,7 @@ test "a hold enters a group that was lit at the down and is enabled at the up, a
 }
 
 test "a late step begins the quiet time, though the highlight has already moved" {
-  var scanner = started()
+  var scanner = started(two_rows, careful)
   _ = scanner.tick(ms(1500))
   expect scanner.press(ms(1600), :next) == lit("def", 2900)
   expect scanner.press(ms(1899)) == lit("def", 2900)
@@ -251,15 +229,16 @@ test "a late step begins the quiet time, though the highlight has already moved"
 
 test "the longest hold settings work too" {
   forever = Duration.from_ms(Int.max_value())
-  var scanner = started(Settings { least_hold: 24h, quiet_time: forever, back_hold: forever })
+  var scanner =
+    started(two_rows, Settings { least_hold: 24h, quiet_time: forever, back_hold: forever })
   end = MonotonicTime.distant_future()
   expect scanner.down(ms(150)).deadline == end
   expect scanner.up(ms(150) + 24h) == Outcome { ..lit("a", none), deadline: end }
   expect scanner.press(end) == chose("a")
 }
 
-test "7: a hold that begins during another is ignored, and single presses keep the quiet time" {
-  var scanner = started(Settings { ..careful, timing: none })
+test "a hold that begins during another is ignored, and single presses keep the quiet time" {
+  var scanner = started(two_rows, Settings { ..careful, timing: none })
   expect scanner.down(ms(100), :next) == lit("abc", none)
   expect scanner.down(ms(150)) == lit("abc", none)
   expect scanner.up(ms(400), :next) == lit("def", none)
@@ -269,7 +248,7 @@ test "7: a hold that begins during another is ignored, and single presses keep t
 }
 
 test "a hold blocks a single press, and an ignored hold blocks nothing" {
-  var scanner = in_top_row()
+  var scanner = in_top_row(careful, entered: 1700)
   _ = scanner.down(ms(1800), :back)
   _ = scanner.down(ms(2000), :next)
   expect scanner.press(ms(2100)) == lit("a", none)
@@ -278,7 +257,7 @@ test "a hold blocks a single press, and an ignored hold blocks nothing" {
 }
 
 test "an up ends a hold however short the gap, so chatter in a long hold activates" {
-  var scanner = started()
+  var scanner = started(two_rows, careful)
   expect scanner.press(ms(200)) == lit("a", 2000)
   _ = scanner.down(ms(600))
   expect scanner.up(ms(1600)) == chose("a")
@@ -287,7 +266,7 @@ test "an up ends a hold however short the gap, so chatter in a long hold activat
 }
 
 test "a brush of one switch blocks a hold of another" {
-  var scanner = started()
+  var scanner = started(two_rows, careful)
   _ = scanner.down(ms(400), :next)
   _ = scanner.down(ms(420))
   _ = scanner.up(ms(450), :next)
@@ -295,7 +274,7 @@ test "a brush of one switch blocks a hold of another" {
 }
 
 test "a switch whose up is lost blocks the others, until the caller stops" {
-  var scanner = started()
+  var scanner = started(two_rows, careful)
   _ = scanner.down(ms(200), :next)
   expect scanner.press(ms(60_000)) == lit("abc", none)
   _ = scanner.stop()
@@ -304,7 +283,7 @@ test "a switch whose up is lost blocks the others, until the caller stops" {
 }
 
 test "key repeat doesn't restart a hold, and an up with no down doesn't end one" {
-  var scanner = started()
+  var scanner = started(two_rows, careful)
   expect scanner.up(ms(300)) == lit("abc", 1500)
   holding = scanner.down(ms(400))
   expect scanner.up(ms(500), :next) == holding and scanner.down(ms(550)) == holding
@@ -314,18 +293,18 @@ test "key repeat doesn't restart a hold, and an up with no down doesn't end one"
 
 test "an up that's stamped before its down counts as stamped at the down" {
   (least_hold, expected) = each((0s, lit("a", 2300)), (1us, lit("abc", 1500)))
-  var scanner = started(Settings { ..careful, least_hold })
+  var scanner = started(two_rows, Settings { ..careful, least_hold })
   _ = scanner.down(ms(500))
   expect scanner.up(ms(100)) == expected
 }
 
-test "8: by default, any hold is a press" {
-  var scanner = started(Settings { order: :by_position })
+test "by default, any hold is a press" {
+  var scanner = started(two_rows, plain)
   expect scanner.down(ms(200)) == lit("abc", none)
   expect scanner.up(ms(200)) == lit("a", 1700)
 }
 
-test "8: bad settings are refused, with or without a timer" {
+test "bad settings are refused, with or without a timer" {
   chosen = Settings { ..careful, timing: each(careful.timing, none) }
   expect Scanner([], Settings { ..chosen, least_hold: -1ms }) fails :least_hold
   expect Scanner([], Settings { ..chosen, quiet_time: -1ms }) fails :quiet_time

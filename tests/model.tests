@@ -3,7 +3,7 @@
 import switchscan { Control, Highlight, Outcome, Settings, Switch, Timing }
 import ../scan/layout
 import ../scan/tree { Item }
-import ./helpers { Action, Event, Pause, Setup, Step }
+import ./drawn { Action, Event, Pause, Setup, Step }
 
 type Node { ids: List<Text>, uses: Int, inside: List<Node> = [] }
 

@@ -1,7 +1,7 @@
 // Tries the rules in NOTES.md from a person's side: all that these tests see is the highlight.
 import switchscan { Control, Highlight, Outcome, Rect, Settings, Switch }
-import ../scan/helpers as screens { grid }
-import ./helpers { Event, Grip, Input, Key, Pace, Pause, Person, Setup, Step }
+import ../scan/screens { grid }
+import ./drawn { Event, Grip, Input, Key, Pace, Pause, Person, Setup, Step }
 
 test "whatever came before, passing ends the scan, and then any control can be chosen" (
   setup: Setup,

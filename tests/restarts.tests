@@ -1,16 +1,8 @@
 // What a start by the caller does to the presses and holds around it.
 import switchscan { Scanner, Settings, Switch }
-import ../scan/helpers as screens { grid, ms, used }
-import ./helpers { Event, Grip, Input, Pace, Pause, Setup, Step }
-import ./outcomes { chose, lit }
-
-const plain = Settings { order: :by_position }
-
-fn started(picture: Str, chosen: Settings = plain) -> Scanner {
-  var scanner = Scanner(grid(picture), chosen)
-  _ = scanner.start(ms(0))
-  scanner
-}
+import ../scan/screens { grid, used }
+import ./drawn { Event, Grip, Input, Pace, Pause, Setup, Step }
+import ./examples { chose, lit, ms, plain, started }
 
 // The timer has just ended the scan: at 7000 for "abc", and at 5000 for "abc/def".
 fn run_out(picture: Str, chosen: Settings = plain) -> Scanner {
@@ -59,7 +51,7 @@ test "a grace period outlasts a restart that comes a moment later, to its own en
 }
 
 test "a grace period outlasts starts in mid-scan" {
-  var scanner = started("abc")
+  var scanner = started("abc", plain)
   for due in [1500, 2500] { _ = scanner.tick(ms(due)) }
   for now in [2510, 2520] { expect scanner.start(ms(now)) == lit("a", now + 1500) }
   expect scanner.press(ms(2649)) == chose("b")
@@ -79,7 +71,7 @@ test "a press that waited in a queue during a restart still gets the item just l
 }
 
 test "a new screen ignores a press or hold that begins in the grace of its start" {
-  var scanner = started("abc")
+  var scanner = started("abc", plain)
   _ = scanner.update(grid("xyz"))
   waiting = lit("x", 2200)
   switch = each(Switch.all)
@@ -108,7 +100,7 @@ test "a late press does nothing once other controls, groups or order have been s
 }
 
 test "a start that finds nothing to scan has a grace period too" {
-  var scanner = started("")
+  var scanner = started("", plain)
   _ = scanner.update(grid("abc"))
   expect scanner.press(ms(149)) == lit("", none) and not scanner.is_scanning()
   expect scanner.press(ms(150)) == lit("a", 1650)

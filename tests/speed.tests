@@ -1,31 +1,23 @@
-// Examples of changing the speed. The numbered tests are the cases that the owner gave.
+// Examples of changing the speed.
 import switchscan { Scanner, Settings, Switch, Timing }
-import ../scan/helpers { grid, ms }
-import ./outcomes { chose, lit }
+import ../scan/screens { grid }
+import ./examples { careful, chose, lit, ms, plain, started, two_rows }
 
 const usual = Timing { dwell: 1s, first_pause: 500ms, grace: 150ms }
 const slow = Timing { dwell: 2s, first_pause: 800ms, grace: 400ms }
 const fast = Timing { dwell: 400ms, first_pause: 100ms, grace: 50ms }
-const plain = Settings { order: :by_position, timing: usual }
 
-// The top row is lit, with deadline 1500 at the usual speed.
-fn started(chosen: Settings = plain) -> Scanner {
-  var scanner = Scanner(grid("abc/def"), chosen)
-  _ = scanner.start(ms(0))
-  scanner
-}
-
-test "1: slower" {
+test "a slower speed gives the lit item a full turn, and the next move a longer grace" {
   (pressed, expected) = each((3899, lit("a", 6699)), (3900, lit("d", 6700)))
-  var scanner = started()
+  var scanner = started(two_rows, plain)
   expect scanner.set_timing(ms(700), slow) == lit("abc", 3500)
   expect scanner.tick(ms(1500)) == lit("abc", 3500)
   expect scanner.tick(ms(3500)) == lit("def", 5500)
   expect scanner.press(ms(pressed)) == expected
 }
 
-test "2: faster, inside a row" {
-  var scanner = started()
+test "a faster speed applies inside a row, and to the next scan" {
+  var scanner = started(two_rows, plain)
   expect scanner.press(ms(300)) == lit("a", 1800)
   expect scanner.tick(ms(1800)) == lit("b", 2800)
   expect scanner.set_timing(ms(2500), fast) == lit("b", 2900)
@@ -34,8 +26,8 @@ test "2: faster, inside a row" {
   expect scanner.start(ms(3000)) == lit("abc", 3500)
 }
 
-test "3: the passes go on" {
-  var scanner = started()
+test "the passes go on through a change" {
+  var scanner = started(two_rows, plain)
   _ = scanner.press(ms(300))
   for due in [1800, 2800, 3800, 5300] { _ = scanner.tick(ms(due)) }
   expect scanner.tick(ms(6300)) == lit("c", 7300)
@@ -43,17 +35,17 @@ test "3: the passes go on" {
   expect scanner.tick(ms(7400)) == lit("abc", 7900)
 }
 
-test "4: the timer goes off, and on again" {
+test "the timer can go off, and on again" {
   (changed, deadline) = each((60_000, 61_000), (4000, 6000))
-  var scanner = started()
+  var scanner = started(two_rows, plain)
   expect scanner.set_timing(ms(700), none) == lit("abc", none)
   expect scanner.tick(ms(1500)) == lit("abc", none)
   expect scanner.press(ms(5000), :next) == lit("def", none)
   expect scanner.set_timing(ms(changed), usual) == lit("def", deadline)
 }
 
-test "5: a key for slower" {
-  var scanner = started(Settings { ..plain, quiet_time: 300ms })
+test "a key for slower starts no scan, and keeps its own quiet time" {
+  var scanner = started(two_rows, Settings { ..plain, quiet_time: 300ms })
   expect scanner.press(ms(300)) == lit("a", 2100)
   expect scanner.press(ms(1000)) == chose("a")
   expect scanner.set_timing(ms(1000), slow) == lit("", none)
@@ -61,8 +53,8 @@ test "5: a key for slower" {
   expect scanner.press(ms(1300)) == lit("abc", 4400)
 }
 
-test "6: a timing that's refused, or already in force, changes nothing" {
-  var scanner = started()
+test "a timing that's refused, or already in force, changes nothing" {
+  var scanner = started(two_rows, plain)
   expect scanner.set_timing(ms(700), Timing { dwell: 0s }) fails :dwell
   expect scanner.set_timing(ms(700), Timing { dwell: 100ms, grace: 100ms }) fails :grace
   expect scanner.set_timing(ms(700), Timing { first_pause: -1ms }) fails :first_pause
@@ -71,25 +63,25 @@ test "6: a timing that's refused, or already in force, changes nothing" {
 }
 
 test "a change after a missed deadline still gives a full turn" {
-  var scanner = started()
+  var scanner = started(two_rows, plain)
   expect scanner.set_timing(ms(9000), fast) == lit("abc", 9500)
   expect scanner.tick(ms(9000)) == lit("abc", 9500)
 }
 
 test "a group that was just left gets the new first pause" {
-  var scanner = started()
+  var scanner = started(two_rows, plain)
   for switch in [Switch.next, Switch.select, Switch.back] { _ = scanner.press(ms(200), switch) }
   expect scanner.set_timing(ms(700), slow) == lit("def", 3500)
 }
 
 test "a change that's stamped before an earlier one counts from that" {
-  var scanner = started()
+  var scanner = started(two_rows, plain)
   _ = scanner.set_timing(ms(700), slow)
   expect scanner.set_timing(ms(600), fast) == lit("abc", 1200)
 }
 
 test "quiet time isn't taken out of a turn at the new speed" {
-  var scanner = started(Settings { ..plain, quiet_time: 300ms })
+  var scanner = started(two_rows, Settings { ..plain, quiet_time: 300ms })
   _ = scanner.press(ms(300))
   expect scanner.set_timing(ms(400), fast) == lit("a", 1100)
   expect scanner.press(ms(599)) == lit("a", 1100)
@@ -97,14 +89,14 @@ test "quiet time isn't taken out of a turn at the new speed" {
 
 test "a change doesn't shorten, lengthen or reopen a grace period" {
   (pressed, expected) = each((1649, "a"), (1650, "d"))
-  var scanner = started()
+  var scanner = started(two_rows, plain)
   _ = scanner.tick(ms(1500))
   _ = scanner.set_timing(ms(each(1500, 1600, 1650, 1700)), each(some(slow), some(fast), none))
   expect scanner.press(ms(pressed)).highlight == :control(expected)
 }
 
 test "a grace period that outlasts the scan outlasts a change too" {
-  var scanner = started(Settings { ..plain, passes: 1 })
+  var scanner = started(two_rows, Settings { ..plain, passes: 1 })
   for due in [1500, 2500] { _ = scanner.tick(ms(due)) }
   expect scanner.set_timing(ms(2550), fast) == lit("", none)
   expect scanner.press(ms(2649)) == lit("d", 3149)
@@ -112,31 +104,24 @@ test "a grace period that outlasts the scan outlasts a change too" {
 
 // The timer has just moved to the bottom row, at 2800, and the grace period runs until 3200.
 fn in_slow_grace() -> Scanner {
-  var scanner = started(Settings { ..plain, timing: slow })
+  var scanner = started(two_rows, Settings { ..plain, timing: slow })
   _ = scanner.tick(ms(2800))
   scanner
 }
 
-test "a turn that the grace period would swallow is counted from the end of that" {
-  (pressed, expected) = each((3199, "a"), (3200, "d"))
-  dwell = each(100, 400)
-  var scanner = in_slow_grace()
-  waiting = lit("def", 3200 + dwell)
-  expect scanner.set_timing(ms(2800), Timing { ..fast, dwell: dwell * 1ms, grace: 0s }) == waiting
-  expect scanner.tick(ms(pressed)) == waiting
-  expect scanner.press(ms(pressed)).highlight == :control(expected)
-}
-
-test "a turn that would outlast the grace period is counted from the end of that too" {
-  (pressed, expected) = each((3199, lit("a", 3699)), (3599, lit("d", 4099)))
+test "after a change in a grace period, the turn is counted from the end of that period" {
+  (changed, dwell, grace) = each((2800, 100, 0s), (2800, 400, 0s), (2801, 400, 50ms))
+  due = 3200 + dwell
+  (pressed, expected) = each((3199, "a"), (3200, "d"), (due - 1, "d"))
   var scanner = in_slow_grace()
   if each(false, true) {
     _ = scanner.set_timing(ms(2800), Timing { ..fast, dwell: 100ms })
   }
 
-  expect scanner.set_timing(ms(2801), fast) == lit("def", 3600)
-  expect scanner.tick(ms(pressed)) == lit("def", 3600)
-  expect scanner.press(ms(pressed)) == expected
+  timing = Timing { ..fast, dwell: dwell * 1ms, grace }
+  expect scanner.set_timing(ms(changed), timing) == lit("def", due)
+  expect scanner.tick(ms(pressed)) == lit("def", due)
+  expect scanner.press(ms(pressed)) == lit(expected, pressed + dwell + 100)
 }
 
 test "a change after the grace period is counted from the change" {
@@ -147,7 +132,7 @@ test "a change after the grace period is counted from the change" {
 
 test "a change in the grace of a start is counted from the end of that, or of quiet time" {
   (quiet_time, deadline) = each((0s, 3450), (300ms, 3600))
-  var scanner = started(Settings { ..plain, quiet_time })
+  var scanner = started(two_rows, Settings { ..plain, quiet_time })
   _ = scanner.press(ms(500))
   _ = scanner.start(ms(500))
   expect scanner.set_timing(ms(510), slow) == lit("abc", deadline)
@@ -171,7 +156,7 @@ test "a restart's deadline is put off only until the grace period of the change 
 }
 
 test "the grace of a slow start outlasts a fast restart" {
-  var scanner = started(Settings { ..plain, timing: slow })
+  var scanner = started(two_rows, Settings { ..plain, timing: slow })
   _ = scanner.set_timing(ms(10), fast)
   expect scanner.start(ms(20)) == lit("abc", 900)
   expect scanner.press(ms(399)) == lit("abc", 900)
@@ -179,7 +164,7 @@ test "the grace of a slow start outlasts a fast restart" {
 }
 
 test "letting go of a long hold doesn't take away the full turn that a change gave" {
-  var scanner = started(Settings { ..plain, timing: slow, back_hold: 2s })
+  var scanner = started(two_rows, Settings { ..plain, timing: slow, back_hold: 2s })
   _ = scanner.down(ms(500))
   _ = scanner.tick(ms(2500))
   _ = scanner.start(ms(2500))
@@ -188,16 +173,16 @@ test "letting go of a long hold doesn't take away the full turn that a change ga
 }
 
 test "a press that's passed after a later change still counts, from its own stamp" {
-  var scanner = started()
+  var scanner = started(two_rows, plain)
   _ = scanner.set_timing(ms(700), slow)
   expect scanner.press(ms(600)) == lit("a", 3400)
 }
 
-const careful = Settings { ..plain, least_hold: 200ms, back_hold: 2s }
+const never_quiet = Settings { ..careful, quiet_time: 0s }
 
 test "a hold keeps its aim and its back hold through a change" {
   (down, expected) = each((1649, "a"), (1650, "d"))
-  var scanner = started(careful)
+  var scanner = started(two_rows, never_quiet)
   _ = scanner.tick(ms(1500))
   _ = scanner.down(ms(down))
   timing = each(some(slow), some(fast), none)
@@ -207,14 +192,14 @@ test "a hold keeps its aim and its back hold through a change" {
 }
 
 test "after a brush, the turn is counted from a change that came during it" {
-  var scanner = started(careful)
+  var scanner = started(two_rows, never_quiet)
   _ = scanner.down(ms(600))
   _ = scanner.set_timing(ms(700), slow)
   expect scanner.up(ms(750)) == lit("abc", 3500)
 }
 
 test "a group that a long hold left waits for the up, and then gets the new speed" {
-  var scanner = started(careful)
+  var scanner = started(two_rows, never_quiet)
   _ = scanner.press(ms(300))
   _ = scanner.down(ms(500))
   _ = scanner.tick(ms(2500))

@@ -1,3 +1,4 @@
+// Short ways to write a screen, and its groups.
 import ./controls { Control, Rect }
 import ./tree { Item }
 
@@ -28,6 +29,3 @@ pub fn outline(item: Item) -> Text {
     :group(group) => "({group.items.map(inner => outline(inner)).join(" ")})"
   }
 }
-
-// The time that's this long after a test began.
-pub fn ms(n: Int) -> MonotonicTime { MonotonicTime.distant_past() + 24h + Duration.from_ms(n) }
