@@ -51,9 +51,9 @@ test "however deep a group is, one move leaves it once all of it is disabled" (
   person.watch_start()
   for enters in is_entering {
     if enters and person.scanner.highlight() is :group(_) {
-      _ = person.strike(40, :select, none)
+      _ = person.press_or_hold(40, :select, none)
     } else {
-      person.pass()
+      person.wait_or_step()
     }
   }
 
@@ -61,10 +61,14 @@ test "however deep a group is, one move leaves it once all of it is disabled" (
 
   // The back switch shows which group this is. It lights nothing for the outermost.
   var twin = copy person
-  group = twin.strike(40, :back, none).highlight
+  group = twin.press_or_hold(40, :back, none).highlight
   others = person.controls.filter(control => group is not :nothing and not group.has(control.id))
   _ = person.scanner.update(others)
-  if each(true, false) { person.pass() } else { _ = person.strike(40, :next, each(none, some(0))) }
+  if each(true, false) {
+    person.wait_or_step()
+  } else {
+    _ = person.press_or_hold(40, :next, each(none, some(0)))
+  }
 
   expect person.scanner.is_scanning() == twin.scanner.is_scanning()
   expect person.scanner.update(person.controls).highlight == group

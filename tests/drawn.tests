@@ -62,37 +62,39 @@ pub fn Setup.settings(self) -> Settings {
 
 pub fn Setup.person(self) -> Person { Person(@controls(), @settings()) }
 
-pub type Input = tick | press(Switch)
-
 // The number in a control's id. There are few, so that changes often meet the same control.
 type Slot = Int where 0 <= it <= 5
 
 // `put` adds a control, or replaces the one that has its id.
 pub type Change = put(Slot, Key) | remove(Slot) | toggle(Slot) | use(Slot, u8) | disable_lit
 
+// Something that happens, apart from a switch's down or up.
 pub type Event =
-  | input(Input)
-  | wait                   // A tick at the deadline.
+  | tick
+  | wait  // A tick at the deadline.
+  | press(Switch)
   | queued(Switch, Pause)  // A press that was made this long ago.
   | change(Change)
   | retime(Pace?, Pause?)  // A new timing, and the age of its stamp.
 
-// Anything that can happen, with holds among it. A report that waited in a queue has an age.
-pub type Action = event(Event) | down(Switch, Pause?) | up(Switch, Pause?)
+// An event between a down and an up of one switch. Any of the three may be missing, so about half
+// of all steps are a whole hold, and the rest leave a switch down, let one go, or do neither.
+pub data Step {
+  switch: Switch,
+  // The pause before the down, and the age of its stamp if it waited in a queue.
+  down: Pause?,
+  down_age: Pause?,
+  // The pause before the event.
+  pause: Pause,
+  event: Event?,
+  up: Pause?,
+  up_age: Pause?,
+}
 
-// A hold is drawn whole too, since a down and its up would seldom be drawn close together.
-pub type Step = one(Pause, Action) | hold(Pause, Switch, during: Event?, length: Pause)
-
-pub fn Step.actions(self) -> List<(Pause, Action)> {
-  match self {
-    :one(pause, action) => [(pause, action)]
-    :hold(pause, switch, during, length) => {
-      var actions: List<(Pause, Action)> = [(pause, :down(switch, none))]
-      if during is some(event) { actions.push((0, :event(event))) }
-      actions.push((length, :up(switch, none)))
-      actions
-    }
-  }
+// Makes a whole hold last just the pause before its up, so that brushes and short holds come often.
+pub fn Step.with_exact_length(self) -> Step {
+  if @down is none or @up is none { return self }
+  Step { ..self, down_age: none, pause: 0, up_age: none }
 }
 
 pub data Person {
@@ -104,8 +106,8 @@ pub data Person {
   ready: MonotonicTime = MonotonicTime.distant_past(),
   // And by this time, so is any grace period that began under an earlier timing.
   caught_up: MonotonicTime = MonotonicTime.distant_past(),
-  // Whether the presses that they mean are reported as a down and an up.
-  is_holding: Bool = false,
+  // How long past the least hold they keep a switch down, or none if they make single presses.
+  extra_hold: Pause? = none,
 }
 
 pub fn Person.new(controls: [Control], settings: Settings) -> Person {
@@ -118,12 +120,13 @@ pub fn Person.can_use(self, id: Str) -> Bool { @enabled().any(control => control
 
 pub fn Person.grace(self) -> Duration { @settings.timing?.grace else 0s }
 
-pub fn Person.act(edit self, pause: Pause, event: Event) -> Outcome {
+// Lets a pause go by, and then the event happen.
+pub fn Person.after(edit self, pause: Pause, event: Event) -> Outcome {
   @now = max(@now, if event is :wait { @scanner.deadline() else @now } else { @now + pause * 1ms })
-  if event is :input(:press(_)) | :queued(_, _) { @ready = @now + @settings.quiet_time }
+  if event is :press(_) | :queued(_, _) { @ready = @now + @settings.quiet_time }
   match event {
-    :input(:tick) | :wait => @scanner.tick(@now)
-    :input(:press(switch)) => @scanner.press(@now, switch)
+    :tick | :wait => @scanner.tick(@now)
+    :press(switch) => @scanner.press(@now, switch)
     :queued(switch, age) => @scanner.press(@now - age * 1ms, switch)
     :change(change) => {
       @apply(change)
@@ -140,17 +143,16 @@ pub fn Person.act(edit self, pause: Pause, event: Event) -> Outcome {
 // When a report that's passed now was made.
 pub fn Person.stamp(self, age: Pause?) -> MonotonicTime { @now - (age else 0) * 1ms }
 
-pub fn Person.perform(edit self, pause: Pause, action: Action) -> Outcome {
-  if action is not :event(_) {
-    @now += pause * 1ms
-    @ready = @now + @settings.quiet_time
-  }
+pub fn Person.down(edit self, pause: Pause, switch: Switch, age: Pause? = none) -> Outcome {
+  @now += pause * 1ms
+  @ready = @now + @settings.quiet_time
+  @scanner.down(@stamp(age), switch)
+}
 
-  match action {
-    :event(event) => @act(pause, event)
-    :down(switch, age) => @scanner.down(@stamp(age), switch)
-    :up(switch, age) => @scanner.up(@stamp(age), switch)
-  }
+pub fn Person.up(edit self, pause: Pause, switch: Switch, age: Pause? = none) -> Outcome {
+  @now += pause * 1ms
+  @ready = @now + @settings.quiet_time
+  @scanner.up(@stamp(age), switch)
 }
 
 fn Person.apply(edit self, change: Change) {
@@ -175,17 +177,10 @@ fn Person.apply(edit self, change: Change) {
   }
 }
 
-// Presses a switch on purpose.
-fn Person.work(edit self, switch: Switch) -> Outcome {
-  if not @is_holding { return @act(0, :input(:press(switch))) }
-  expect @scanner.down(@now, switch).activated is none
-  @lift_after(@settings.least_hold, switch)
-}
-
 // After a pause, holds a switch for `extra` past the least hold, or with none makes a single press.
-pub fn Person.strike(edit self, pause: Pause, switch: Switch, extra: Pause?) -> Outcome {
-  longer = extra else return @act(pause, :input(:press(switch)))
-  expect @perform(pause, :down(switch, none)).activated is none
+pub fn Person.press_or_hold(edit self, pause: Pause, switch: Switch, extra: Pause?) -> Outcome {
+  longer = extra else return @after(pause, :press(switch))
+  expect @down(pause, switch).activated is none
   @lift_after(@settings.least_hold + longer * 1ms, switch)
 }
 
@@ -196,19 +191,21 @@ pub fn Person.lift_after(edit self, length: Duration, switch: Switch) -> Outcome
     expect @scanner.tick(due).activated is none
   }
 
-  @perform(0, :up(switch, none))
+  @up(0, switch)
 }
 
 // Takes these steps, lets go of every switch, and waits until a new hold is sure to be for what's
 // lit.
 pub fn Person.settle_after(edit self, steps: [Step]) {
-  for step in steps {
-    for (pause, action) in step.actions() { _ = @perform(pause, action) }
+  for step in steps.map(drawn => drawn.with_exact_length()) {
+    if step.down is some(pause) { _ = @down(pause, step.switch, step.down_age) }
+    if step.event is some(event) { _ = @after(step.pause, event) }
+    if step.up is some(pause) { _ = @up(pause, step.switch, step.up_age) }
   }
 
-  for switch in Switch.all { _ = @perform(0, :up(switch, none)) }
+  for switch in Switch.all { _ = @up(0, switch) }
   @wait_until_clear()
-  @is_holding = true
+  @extra_hold = 0
 }
 
 // The caller starts a scan, and the person waits until a press is sure to be for what's lit.
@@ -221,13 +218,13 @@ pub fn Person.watch_start(edit self) {
 fn Person.wait_until_clear(edit self) { @now = max(@now + @grace(), max(@ready, @caught_up)) }
 
 // Waits for the highlight to move, or steps it if there's no timer.
-pub fn Person.pass(edit self) {
+pub fn Person.wait_or_step(edit self) {
   outcome = if @scanner.deadline() is some(deadline) {
     @now = max(@now, deadline)
     @scanner.tick(@now)
   } else {
     @now = max(@now, max(@ready, @caught_up))
-    @work(:next)
+    @press_or_hold(0, :next, @extra_hold)
   }
 
   expect outcome.activated is none
@@ -236,7 +233,7 @@ pub fn Person.pass(edit self) {
 // Chooses a control in a new scan, and returns how many turns of the highlight that took.
 pub fn Person.choose(edit self, id: Str, is_late: Bool = false) -> Int {
   @now = max(@now + 40ms, @ready)
-  expect @work(:select).activated is none
+  expect @press_or_hold(0, :select, @extra_hold).activated is none
   @follow(id, is_late)
 }
 
@@ -249,18 +246,18 @@ pub fn Person.follow(edit self, id: Str, is_late: Bool) -> Int {
     expect @scanner.is_scanning()
     steps += 1
     if not @scanner.highlight().has(id) {
-      @pass()
+      @wait_or_step()
       continue
     }
 
     if is_late and @grace() > 0s {
-      @pass()
+      @wait_or_step()
       @now += @grace() - 1us
     } else {
       @wait_until_clear()
     }
 
-    if @work(:select).activated is some(activated) {
+    if @press_or_hold(0, :select, @extra_hold).activated is some(activated) {
       expect activated == id
       return steps
     }

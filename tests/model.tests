@@ -1,9 +1,10 @@
 // Compares a Scanner with a slow model of README.md and NOTES.md. The model shares only the
 // grouping with the real code, and hides the counts from that, since they mustn't affect it.
+import sim
 import switchscan { Control, Highlight, Outcome, Settings, Switch, Timing }
 import ../scan/layout
 import ../scan/tree { Item }
-import ./drawn { Action, Event, Pause, Setup, Step }
+import ./drawn { Event, Pause, Person, Setup, Step }
 
 type Node { ids: List<Text>, uses: Int, inside: List<Node> = [] }
 
@@ -272,82 +273,112 @@ fn Model.ignore_holds(edit self) {
   }
 }
 
-// What the program does of its own accord before an event. Mostly it's nothing, so that scans last.
-type Interruption = Int where 0 <= it < 24
-const starting = 5
-const stopping = 6
-const repeating_the_timing = 7
-const giving_a_bad_timing = 8
-const starting_with_an_old_stamp = 9
+// What the caller does of its own accord.
+type Interruption = start | start_with_old_stamp | stop | repeat_timing | give_bad_timing
 
-test "a scanner agrees with the model" (setup: Setup, events: List<(Interruption, Pause, Event)>) {
-  compare(
-    setup,
-    events.map(((interruption, pause, event)) => (interruption, pause, Action.event(event))),
-  )
+// Makes each call on both a scanner and the model, and expects the same outcome.
+type Comparison {
+  person: Person,
+  model: Model,
+  // One of these comes before this percentage of the calls.
+  interruptions: List<Interruption>,
+  percent: Int,
 }
 
-test "a scanner agrees with the model when switches are held" (
-  setup: Setup,
-  steps: List<(Step, Interruption)>,
-) {
-  // An interruption comes before the step's last action, which puts it inside a whole hold.
-  var actions = List<(Interruption, Pause, Action)>()
-  for (step, interruption) in steps {
-    for (pause, action) in step.actions() { actions.push((0, pause, action)) }
-    actions[actions.size - 1].0 = interruption
+fn Comparison.new(setup: Setup, interruptions: [Interruption], percent: Int) -> Comparison {
+  person = setup.person()
+  model = Model { settings: person.settings, enabled: person.enabled() }
+  Comparison { person, model, interruptions, percent }
+}
+
+fn Comparison.expect_same(self, outcome: Outcome, activated: Text? = none) {
+  expect outcome == @model.outcome(activated)
+  expect @person.scanner.is_scanning() == not @model.position.levels.is_empty()
+}
+
+fn Comparison.maybe_interrupt(edit self, age: Pause) {
+  if Sim.below(100) < 100 - @percent { return }
+  interruption = sim.one_of(@interruptions)
+
+  // A failure prints the test's parameters, and this isn't among them.
+  Log.line("{interruption}, before a pause of {age} ms")
+  match interruption {
+    :start | :start_with_old_stamp => {
+      made = @person.stamp(if interruption is :start { none } else { age })
+      @model.start(made)
+      @expect_same(@person.scanner.start(made))
+    }
+    :stop => {
+      @model.ignore_holds()
+      @model.go(Position {}, @model.moved)
+      @expect_same(@person.scanner.stop())
+    }
+    :repeat_timing => @expect_same(@person.scanner.set_timing(@person.now, @model.settings.timing))
+    :give_bad_timing => {
+      expect @person.scanner.set_timing(@person.now, Timing { dwell: 5ms, grace: 5ms }) fails :grace
+    }
+  }
+}
+
+fn Comparison.after(edit self, pause: Pause, event: Event) {
+  @maybe_interrupt(pause)
+  outcome = @person.after(pause, event)
+  var activated: Text? = none
+  match event {
+    :tick | :wait => @model.tick(@person.now)
+    :press(switch) => activated = @model.press(@person.now, switch)
+    :queued(switch, age) => activated = @model.press(@person.stamp(age), switch)
+    :change(_) => @model.enabled = @person.enabled()
+    :retime(_, age) => @model.set_timing(@person.stamp(age), @person.settings.timing)
   }
 
-  compare(setup, actions)
+  @expect_same(outcome, activated)
+}
+
+fn Comparison.go_through(edit self, step: Step) {
+  if step.down is some(pause) {
+    @maybe_interrupt(pause)
+    outcome = @person.down(pause, step.switch, step.down_age)
+    @model.down(@person.stamp(step.down_age), step.switch)
+    @expect_same(outcome)
+  }
+
+  if step.event is some(event) { @after(step.pause, event) }
+  if step.up is some(pause) {
+    @maybe_interrupt(pause)
+    outcome = @person.up(pause, step.switch, step.up_age)
+    activated = @model.up(@person.stamp(step.up_age), step.switch)
+    @expect_same(outcome, activated)
+  }
+}
+
+// The tests draw from this list seldom, so that scans last. A start is twice as likely as the rest.
+const any_interruption: List<Interruption> = [Interruption.start] + Interruption.all
+
+test "a scanner agrees with the model" (setup: Setup, events: List<(Pause, Event)>) {
+  var both = Comparison(setup, any_interruption, percent: 18)
+  for (pause, event) in events { both.after(pause, event) }
+}
+
+test "a scanner agrees with the model when switches are held" (setup: Setup, steps: List<Step>) {
+  // Holds seldom reach the back hold, unless the event in them is a tick at the deadline.
+  is_waiting = each(false, true)
+  var both = Comparison(setup, any_interruption, percent: 10)
+  for step in steps.map(drawn => drawn.with_exact_length()) {
+    event = if is_waiting and step.down is not none { some(Event.wait) } else { step.event }
+    both.go_through(Step { ..step, event })
+  }
 }
 
 // The pauses are short, so that several calls fall in one grace period.
 test "a scanner agrees with the model when the caller keeps restarting it" (
   setup: Setup,
-  actions: List<(Bool?, Pause, Action)>,
+  steps: List<Step>,
 ) {
-  compare(setup, actions.map(((is_stale, pause, action)) => {
-    interruption: Interruption = match is_stale {
-      none => 0
-      some(false) => starting
-      some(true) => starting_with_an_old_stamp
-    }
-
-    (interruption, Pause(pause % 6), action)
-  }))
-}
-
-fn compare(setup: Setup, actions: [(Interruption, Pause, Action)]) {
-  var person = setup.person()
-  var model = Model { settings: person.settings, enabled: person.enabled() }
-  for (interruption, pause, action) in actions {
-    if interruption == starting or interruption == starting_with_an_old_stamp {
-      made = person.stamp(if interruption == starting { none } else { pause })
-      model.start(made)
-      expect person.scanner.start(made) == model.outcome()
-    } else if interruption == stopping {
-      model.ignore_holds()
-      model.go(Position {}, model.moved)
-      expect person.scanner.stop() == model.outcome()
-    } else if interruption == repeating_the_timing {
-      expect person.scanner.set_timing(person.now, model.settings.timing) == model.outcome()
-    } else if interruption == giving_a_bad_timing {
-      expect person.scanner.set_timing(person.now, Timing { dwell: 5ms, grace: 5ms }) fails :grace
-    }
-
-    outcome = person.perform(pause, action)
-    var activated: Text? = none
-    match action {
-      :event(:input(:tick) | :wait) => model.tick(person.now)
-      :event(:input(:press(switch))) => activated = model.press(person.now, switch)
-      :event(:queued(switch, age)) => activated = model.press(person.stamp(age), switch)
-      :event(:change(_)) => model.enabled = person.enabled()
-      :event(:retime(_, age)) => model.set_timing(person.stamp(age), person.settings.timing)
-      :down(switch, age) => model.down(person.stamp(age), switch)
-      :up(switch, age) => activated = model.up(person.stamp(age), switch)
-    }
-
-    expect outcome == model.outcome(activated)
-    expect person.scanner.is_scanning() == not model.position.levels.is_empty()
+  var both = Comparison(setup, [:start, :start_with_old_stamp], percent: 67)
+  for step in steps {
+    down = step.down.map(pause => Pause(pause % 6))
+    up = step.up.map(pause => Pause(pause % 6))
+    both.go_through(Step { ..step, down, pause: step.pause % 6, up })
   }
 }

@@ -1,7 +1,7 @@
 // Tries the rules in NOTES.md from a person's side: all that these tests see is the highlight.
 import switchscan { Control, Highlight, Outcome, Rect, Settings, Switch }
 import ../scan/screens { grid }
-import ./drawn { Event, Grip, Input, Key, Pace, Pause, Person, Setup, Step }
+import ./drawn { Event, Grip, Key, Pace, Pause, Person, Setup, Step }
 
 test "whatever came before, passing ends the scan, and then any control can be chosen" (
   setup: Setup,
@@ -9,8 +9,8 @@ test "whatever came before, passing ends the scan, and then any control can be c
 ) {
   is_late = each(false, true)
   var person = setup.person()
-  for (pause, event) in events { _ = person.act(pause, event) }
-  while person.scanner.is_scanning() { person.pass() }
+  for (pause, event) in events { _ = person.after(pause, event) }
+  while person.scanner.is_scanning() { person.wait_or_step() }
   for control in person.enabled() { _ = person.choose(control.id, is_late) }
 }
 
@@ -20,11 +20,11 @@ test "from the middle of a scan, any control can be chosen in that scan or the n
 ) {
   is_late = each(false, true)
   var earlier = setup.person()
-  for (pause, event) in events { _ = earlier.act(pause, event) }
+  for (pause, event) in events { _ = earlier.after(pause, event) }
   for control in earlier.enabled() {
     var person = copy earlier
     while person.scanner.is_scanning() and not person.scanner.highlight().has(control.id) {
-      person.pass()
+      person.wait_or_step()
     }
 
     _ = if person.scanner.is_scanning() {
@@ -48,15 +48,15 @@ test "after wrong groups, any control can be chosen in the same scan" {
   pace = Pace { grace: 5, spare: 14, first_pause: 10 }
   setup = Setup { keys, layout: each(2, 3, 4), order: :by_usage, passes: 1, pace }
   var person = setup.person()
-  _ = person.act(0, :input(:press(:select)))
+  _ = person.after(0, :press(:select))
 
   // With one pass, the group that's skipped on the way in comes up again only by backing out.
   for _ in 0..each(1, 2) {
-    person.pass()
-    if person.scanner.highlight() is :group(_) { _ = person.act(5, :input(:press(:select))) }
+    person.wait_or_step()
+    if person.scanner.highlight() is :group(_) { _ = person.after(5, :press(:select)) }
   }
 
-  if each(false, true) { _ = person.act(5, :input(:press(:back))) }
+  if each(false, true) { _ = person.after(5, :press(:back)) }
   _ = person.follow("{each(0..12)}", each(false, true))
 }
 
@@ -92,13 +92,13 @@ test "new counts never add steps, and move no key of someone who chose a fixed o
 
 test "only a press activates, and only what the person saw" (
   setup: Setup,
-  events: List<(Pause, Input)>,
+  events: List<(Pause, Bool, Switch)>,
 ) {
   var person = setup.person(), just_left: (Highlight, MonotonicTime)? = none
   var quiet_end = MonotonicTime.distant_past()
-  for (pause, event) in events {
+  for (pause, is_press, switch) in events {
     (lit, deadline) = (person.scanner.highlight(), person.scanner.deadline())
-    outcome = person.act(pause, :input(event))
+    outcome = person.after(pause, if is_press { :press(switch) } else { :tick })
     meant = if just_left is some((earlier, moved)) and person.now - moved < person.grace() {
       earlier
     } else {
@@ -106,20 +106,19 @@ test "only a press activates, and only what the person saw" (
     }
 
     is_heard = person.now >= quiet_end
-    is_select = is_heard and event is :press(:select)
+    is_select = is_heard and is_press and switch is :select
     expected = if is_select and meant is :control(id) { some(id) } else { none }
     expect outcome.activated == expected
     expect setup.controls()
       .all(control => control.is_enabled or not outcome.highlight.has(control.id))
 
-    match event {
-      :press(switch) => {
-        just_left = none
-        has_effect =
-          meant is not :nothing or (switch is not :back and not person.enabled().is_empty())
-        if is_heard and has_effect { quiet_end = person.now + person.settings.quiet_time }
-      }
-      :tick => if deadline is some(due) and person.now >= due { just_left = (lit, person.now) }
+    if is_press {
+      just_left = none
+      has_effect =
+        meant is not :nothing or (switch is not :back and not person.enabled().is_empty())
+      if is_heard and has_effect { quiet_end = person.now + person.settings.quiet_time }
+    } else if deadline is some(due) and person.now >= due {
+      just_left = (lit, person.now)
     }
   }
 }
@@ -134,7 +133,7 @@ test "however late a press is handled, it activates only a control that was lit 
   var person = setup.person(), sights = List<Sight>(), from = MonotonicTime.distant_past()
   for (pause, event) in events {
     lit = person.scanner.highlight()
-    outcome = person.act(pause, event)
+    outcome = person.after(pause, event)
     sights.push(Sight { from, until: person.now, lit, grace: person.grace() })
 
     // A scanner has no clock, so a turn that a press begins dates from that press's stamp. But it
@@ -143,7 +142,7 @@ test "however late a press is handled, it activates only a control that was lit 
     if event is not :change(_) and outcome.highlight != lit { from = max(from, made) }
 
     id = outcome.activated else continue
-    expect event is :input(:press(:select)) | :queued(:select, _)
+    expect event is :press(:select) | :queued(:select, _)
     expect person.can_use(id)
     expect sights.any(
       sight => sight.lit == :control(id) and sight.from <= made <= sight.until + sight.grace
@@ -155,7 +154,7 @@ test "whatever came before, any control can be chosen by holds" (setup: Setup, s
   is_late = each(false, true)
   var person = setup.person()
   person.settle_after(steps)
-  while person.scanner.is_scanning() { person.pass() }
+  while person.scanner.is_scanning() { person.wait_or_step() }
   for control in person.enabled() { _ = person.choose(control.id, is_late) }
 }
 
@@ -190,11 +189,11 @@ test "a hold activates only the control that was lit at its down, and only once"
   person.settle_after(steps)
   if not person.scanner.is_scanning() { person.watch_start() }
   seen = person.scanner.down(person.now).highlight
-  for (pause, event) in during { expect person.act(pause, event).activated is none }
+  for (pause, event) in during { expect person.after(pause, event).activated is none }
 
-  outcome = person.perform(0, :up(:select, none))
+  outcome = person.up(0, :select)
   if outcome.activated is some(id) { expect seen == :control(id) and person.can_use(id) }
-  again = person.perform(40, :up(:select, none))
+  again = person.up(40, :select)
   expect again == Outcome { ..outcome, activated: none }
 }
 
@@ -212,8 +211,8 @@ test "a tremor of brushes, or of holds that begin in quiet time, changes nothing
 
   for (switch, length) in tremor {
     if person.now >= quiet_end and length * 1ms >= person.settings.least_hold { continue }
-    expect person.perform(0, :down(switch, none)).highlight == before.highlight
-    expect person.perform(length, :up(switch, none)) == before
+    expect person.down(0, switch).highlight == before.highlight
+    expect person.up(length, switch) == before
   }
 }
 
@@ -222,14 +221,14 @@ test "new counts and new controls make no difference to a scan" (
   events: List<(Pause, Event, Key)>,
 ) {
   var steady = setup.person(), disturbed = setup.person()
-  begin = Event.input(:press(:select))
-  expect steady.act(0, begin) == disturbed.act(0, begin)
+  begin = Event.press(:select)
+  expect steady.after(0, begin) == disturbed.after(0, begin)
   for i, (pause, event, key) in events {
     if not steady.scanner.is_scanning() { return }
     disturbed.controls.push(key.control("new {i}"))
     disturbed.controls[pause % disturbed.controls.size].uses += 1000
     _ = disturbed.scanner.update(disturbed.controls)
-    expect steady.act(pause, event) == disturbed.act(pause, event)
+    expect steady.after(pause, event) == disturbed.after(pause, event)
   }
 }
 
@@ -242,11 +241,11 @@ test "a change of speed keeps the person's place, and the rest of the scan" (
   var steady = setup.person()
   steady.settle_after(steps)
   var changed = copy steady
-  outcome = changed.act(0, :retime(pace, age))
+  outcome = changed.after(0, :retime(pace, age))
   expect outcome.activated is none and outcome.highlight == steady.scanner.highlight()
   while steady.scanner.is_scanning() {
-    steady.pass()
-    changed.pass()
+    steady.wait_or_step()
+    changed.wait_or_step()
     expect changed.scanner.highlight() == steady.scanner.highlight()
   }
 
@@ -259,9 +258,9 @@ test "whatever a slider does in a grace period, the last item or the lit one can
 ) {
   var person = Person(grid("abc"), Settings { timing: pace.timing() })
   _ = person.scanner.start(person.now)
-  person.pass()
+  person.wait_or_step()
   grace_end = person.now + person.grace()
-  for position in slider { _ = person.act(0, :retime(position, none)) }
+  for position in slider { _ = person.after(0, :retime(position, none)) }
 
   // The program's timer runs until the press.
   (pressed, expected) = each((grace_end - 1us, "a"), (grace_end, "b"))
@@ -270,25 +269,24 @@ test "whatever a slider does in a grace period, the last item or the lit one can
   expect person.scanner.press(pressed).activated == expected
 }
 
-type Adjustment = slide(Pace) | restart
-
 test "after a change of speed in a grace period, the lit item can be chosen for a full turn" (
   pace: Pace,
   changed: Pace,
-  later: List<(Pause, Adjustment)>,
+  later: List<(Pause, Pace, Bool)>,
 ) {
   if pace.grace == 0 or changed == pace { return }
   var person = Person(grid("abc"), Settings { timing: pace.timing(), passes: 1 })
   _ = person.scanner.start(person.now)
-  for _ in 0..each(0..4) { person.pass() }
+  for _ in 0..each(0..4) { person.wait_or_step() }
 
   began = person.now
-  _ = person.act(0, :retime(changed, none))
-  for (pause, adjustment) in later {
+  _ = person.after(0, :retime(changed, none))
+  for (pause, position, is_restart) in later {
     person.now = max(person.now, began + pause % pace.grace * 1ms)
-    _ = match adjustment {
-      :slide(position) => person.act(0, :retime(position, none))
-      :restart => person.scanner.start(person.now)
+    _ = if is_restart {
+      person.scanner.start(person.now)
+    } else {
+      person.after(0, :retime(position, none))
     }
   }
 

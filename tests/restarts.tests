@@ -1,7 +1,7 @@
 // What a start by the caller does to the presses and holds around it.
 import switchscan { Scanner, Settings, Switch }
 import ../scan/screens { grid, used }
-import ./drawn { Event, Grip, Input, Pace, Pause, Setup, Step }
+import ./drawn { Event, Grip, Pace, Pause, Setup, Step }
 import ./examples { chose, lit, ms, plain, started }
 
 // The timer has just ended the scan: at 7000 for "abc", and at 5000 for "abc/def".
@@ -170,17 +170,20 @@ test "a long hold is still cancelled if it has had no tick, or found no group to
 test "restarts of the same screen make no difference to any late press or hold" (
   setup: Setup,
   pace: Pace,
-  earlier: List<(Pause, Input)>,
+  earlier: List<(Pause, Bool, Switch)>,
   restarts: List<Pause>,
   late: Pause,
   switch: Switch,
   extra: Pause?,
 ) {
   var steady = Setup { ..setup, pace }.person()
-  for (pause, input) in earlier { _ = steady.act(pause, :input(input)) }
+  for (pause, is_press, pressed) in earlier {
+    _ = steady.after(pause, if is_press { :press(pressed) } else { :tick })
+  }
+
   if not steady.scanner.is_scanning() { _ = steady.scanner.start(steady.now) }
   if steady.enabled().is_empty() or pace.grace == 0 { return }
-  steady.pass()
+  steady.wait_or_step()
 
   // These changes keep the groups and their order.
   var restarted = copy steady
@@ -195,7 +198,7 @@ test "restarts of the same screen make no difference to any late press or hold" 
     _ = restarted.scanner.start(restarted.now + pause % (delay + 1) * 1ms)
   }
 
-  expect restarted.strike(delay, switch, extra) == steady.strike(delay, switch, extra)
+  expect restarted.press_or_hold(delay, switch, extra) == steady.press_or_hold(delay, switch, extra)
 }
 
 test "nothing that begins in the grace of a start has any effect, if no item was just left" (
@@ -210,30 +213,28 @@ test "nothing that begins in the grace of a start has any effect, if no item was
   if pace.grace == 0 { return }
   var person = setup.person()
   person.settle_after(steps)
-  _ = person.act(0, :retime(pace, none))
+  _ = person.after(0, :retime(pace, none))
 
   // Either the last grace period is over, or it has just begun but the screen is new.
   if each(false, true) {
-    person.pass()
+    person.wait_or_step()
     for edit control in person.controls { control.id += " again" }
     _ = person.scanner.update(person.controls)
   }
 
   _ = person.scanner.start(person.now)
-  for position in slider { _ = person.act(0, :retime(position, none)) }
-  waiting = person.act(late % pace.grace, :input(:tick))
+  for position in slider { _ = person.after(0, :retime(position, none)) }
+  waiting = person.after(late % pace.grace, :tick)
   expect person.scanner.press(person.now, switch) == waiting
-  expect person.perform(0, :down(switch, none)) == waiting
-  expect person.perform(length, :up(switch, none)) == waiting
+  expect person.down(0, switch) == waiting
+  expect person.up(length, switch) == waiting
 }
-
-type Meanwhile = start | stop | event(Event)
 
 test "whatever happens before a person who has backed out lets go, a bounce does nothing" (
   setup: Setup,
   grip: Grip,
   steps: List<Step>,
-  meanwhile: List<(Pause, Meanwhile)>,
+  meanwhile: List<(Pause, Event, Bool?)>,
   bounce: Pause,
   switch: Switch,
 ) {
@@ -242,23 +243,23 @@ test "whatever happens before a person who has backed out lets go, a bounce does
   person.settle_after(steps)
   if not person.scanner.is_scanning() { person.watch_start() }
   if not person.scanner.is_scanning() { return }
-  _ = person.perform(0, :down(:select, none))
-  _ = person.act(0, :wait)
+  _ = person.down(0, :select)
+  _ = person.after(0, :wait)
 
-  for (pause, call) in meanwhile {
-    outcome = match call {
-      :start => person.scanner.start(person.now)
-      :stop => person.scanner.stop()
-      :event(event) => person.act(pause, event)
+  for (pause, event, is_start) in meanwhile {
+    outcome = match is_start {
+      some(true) => person.scanner.start(person.now)
+      some(false) => person.scanner.stop()
+      none => person.after(pause, event)
     }
 
     expect outcome.activated is none and outcome.deadline is none
   }
 
   seen = person.scanner.highlight()
-  released = person.perform(0, :up(:select, none))
+  released = person.up(0, :select)
   expect released.highlight == seen and released.activated is none
   if grip.quiet_time == 0 { return }
-  expect person.perform(bounce % grip.quiet_time, :down(switch, none)) == released
-  expect person.perform(grip.least_hold, :up(switch, none)) == released
+  expect person.down(bounce % grip.quiet_time, switch) == released
+  expect person.up(grip.least_hold, switch) == released
 }
