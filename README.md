@@ -1,9 +1,19 @@
 # switchscan
-Lets someone operate any set of controls with one or two switches. A highlight moves over groups of
-controls, and the person presses when it reaches the one they want. You supply the controls, the
-presses and the time. Each call returns what to highlight, what to activate and when to call again.
+This package lets someone operate any set of controls with one or two switches. A highlight moves
+over groups of controls, and the person presses when it reaches the one they want. Your program
+supplies the controls, the presses and the time. Each call returns what to highlight, what to
+activate and when to call again.
 
-Add it with `stet add DIR access/switchscan`, where DIR is this folder.
+## A first scan
+Make a program, and add the package to it. DIR stands for the folder that holds this page.
+
+```sh
+stet new chooser tool empty
+cd chooser
+stet add DIR access/switchscan
+```
+
+Put this in src/main.stet, and run it with `stet run src/main.stet`. It prints `no`.
 
 ```stet
 import access/switchscan { Control, Rect, Scanner }
@@ -34,21 +44,26 @@ fn main() {
 }
 ```
 
-demo/main.stet has a real event loop: a keyboard in the terminal, whose switch is the Enter key.
-Build it with `stet build demo/main.stet -o tmp/demo`, and run `tmp/demo`.
+A press that comes just after the highlight has moved on is still for the item just left. That
+moment is called the grace period.
 
+For a real event loop, read demo/main.stet. It's a keyboard in the terminal, whose switch is the
+Enter key. In this folder, build it with `stet build demo/main.stet -o tmp/demo`, and run
+`tmp/demo`.
+
+## Calls and settings
 | Call | What it does |
 |-|-|
 | `Scanner(controls, settings)` | Makes a scanner, at rest. It fails on a repeated id or a bad setting. |
 | `press(now)` | Starts a scan, enters the lit group, or activates the lit control and ends the scan. |
-| `press(now, :next)`, `press(now, :back)` | A second switch, which steps the highlight or leaves the group. |
+| `press(now, :next)`, `press(now, :back)` | Steps the highlight, or leaves the group, for a second switch. Leaving the outermost group ends the scan. |
 | `down(now)`, `up(now)` | In place of `press`, report a switch going down and coming up. They take `:next` or `:back` too. |
 | `tick(now)` | If the deadline has come, moves the highlight on, or backs out of a long hold. |
-| `update(controls)` | Replaces the controls or their counts. For a new screen, call `start` next. |
+| `update(controls)` | Replaces the controls or their counts, and doesn't move the highlight. It fails on a repeated id, and then changes nothing. |
 | `set_timing(now, timing)` | Changes the speed, or with `none` turns the timer off, and keeps the person's place. It fails on a bad timing. |
-| `start(now)`, `stop()` | Begins a new scan without a press, and a grace period, or ends the current one. |
-| `highlight()`, `deadline()`, `is_scanning()` | Say how things stand. `highlight().has(id)` tests one control. |
-| `expected_steps()` | The mean turns of the highlight for each choice, for comparing layouts. |
+| `start(now)`, `stop()` | Begin a new scan without a press, or end the current one. |
+| `highlight()`, `deadline()`, `is_scanning()` | Say how things stand. A highlight's `has(id)` tests one control. |
+| `expected_steps()` | Gives the mean turns of the highlight for each choice, for comparing layouts. |
 
 | Setting | Default | Meaning |
 |-|-|-|
@@ -69,9 +84,9 @@ For two switches and no timer, use `Settings { timing: none, passes: 1 }`, with 
 To keep the highlight going, call `start` as soon as a call ends the scan. For a new screen, call
 `update` and then `start`.
 
-- Every `start` begins a grace period. A press or hold that begins in it is ignored whole, since the
-  person can't have seen what's lit. It doesn't put off the deadline. A scan that a press starts has
-  none.
+- Every `start` begins a grace period. A press or hold that begins in it is ignored whole, unless
+  it's for the item just left, since the person can't have seen what's lit. It doesn't put off the
+  deadline. A scan that a press starts has none.
 - If the new scan has the same controls in the same groups and order, a grace period that's running
   goes on to its own end, so a late press still gets the item just left. `stop` ends it.
 - **With `timing: none` there's no grace.** A press that was meant for the old screen can then
@@ -100,10 +115,8 @@ _ = scanner.up(began + 5s)          // The top row's turn begins.
 - Reset your timer from every call's `deadline`. With a back hold there can be one even between
   scans or with `timing: none`, and after a brush it may already be past, so tick at once.
 - Quiet time is never taken out of a turn. The dwell is counted from its end.
-- `start` and `stop` cancel a hold, unless it has backed out. Then whatever is lit waits for the up,
-  which begins its turn and the quiet time.
-- A switch is down until you report its `up`. If you might miss that, as when your window loses
-  focus, call `stop` and then `up` for each switch.
+- `start` and `stop` cancel a hold, even one that began in a grace period, unless it has backed out.
+  Then whatever is lit waits for the up, which begins its turn and the quiet time.
 - If you can't see a switch come up, call `press`, and set `quiet_time` to absorb bounce and tremor.
   The least hold and the back hold don't apply to it, and it's ignored during a hold.
 
@@ -140,101 +153,64 @@ A scanner has no clock, and can't tell what you've drawn, so:
 - Take every time from one clock. A scanner's time never goes back, so one that's too far ahead
   holds up scanning until the clock reaches it, or you make a new scanner.
 
+## Limits
+- Call `highlight()` once for a frame, and ask its result about each control. Every call lists the
+  lit ids again, so `highlight().has(id)` is slow if you repeat it for each control of a large
+  screen.
+- An up ends a hold however short the gap, so a switch that chatters in a back hold can activate a
+  control.
+- A switch that's stuck, or only brushed, blocks the others while it's down. It's down until you
+  report its `up`. If you might miss that, as when your window loses focus, call `stop` and then
+  `up` for each switch.
+- `passes` applies inside groups too, so a large number keeps a person in a wrong group. Make an
+  endless scan by restarting it instead.
+- Disabling a control can regroup the next scan, even with `:by_position`.
+- The demo can't see a key come up, so holding Enter types a run of letters.
+
+NOTES.md has the rules that must always hold, and the finer points that this page leaves out.
+
 ## What's proved
-These hold for any controls, settings and times, in calls that return. The rules that take several
-calls are in proofs/. Unless a rule says otherwise, the controls and the speed may have changed at
-any time before, but don't change while the person is choosing.
+`stet prove` proves these for any controls and settings, in calls that return. The first three are
+about a person who begins with no switch down, and presses once any grace period and quiet time are
+over, while the controls and the speed stay the same. Those about grace periods, holds and full
+turns leave out times at the very end of the clock's range.
 
-The first three rules are about a person who begins with no switch down, and presses once any grace
-period and quiet time are over. They wait for the timer, or if there's none, step with `:next`.
-Pressing later in a turn, or stepping in place of waiting, makes the same move. The first two rules
-hold for both single presses and holds.
+| Rule | Where its proof is |
+|-|-|
+| Every enabled control can be reached, in this scan or the next. | proofs/reaching.stet |
+| Waiting or stepping leaves any group within its `passes`, and activates nothing. | proofs/leaving.stet |
+| Choosing each control as often as it's been used, each time in a new scan, takes no more steps by usage than by position. | proofs/steps.stet |
+| With `:by_usage`, each control stays in its group, and the most used item comes first. | scan/plan.stet |
+| A scan keeps its ids, groups and order until it ends or you call `start`. | `Scanner` in switchscan.stet |
+| If no hold is under way, a press in the grace period of the timer's move is for the item just left. | proofs/late_presses.stet |
+| Such a press does the same after any number of restarts of the same screen. | proofs/restarts.stet |
+| A restart's screen counts as the same just when its ids, groups and order are. | scanner/moves.stet, scan/tree.stet |
+| No press or hold that begins in the grace of a `start` moves the highlight or activates, unless it's for the item just left. | proofs/restarts.stet |
+| A hold makes one move at most, from the item that it was aimed at. A brush makes none, if its up is passed before any later tick. | proofs/holds.stet |
+| A press or a hold that begins in quiet time, or during another hold, is ignored. | `press`, `down` and `up` in switchscan.stet |
+| Only select activates, and only a control that's enabled. | `press`, `up` and the other calls in switchscan.stet |
+| A change of speed keeps the person's place. With a timer and no hold, it leaves a whole dwell in which to choose the lit control. | `set_timing` in switchscan.stet, proofs/speed.stet |
+| Only a repeated id or a bad setting is refused, and a refusal changes nothing. | `new`, `update` and `set_timing` in switchscan.stet |
 
-- **Every enabled control is reachable,** wherever the highlight is. Someone who selects whenever
-  their control is lit, and otherwise waits or steps, activates it in this scan or the next. A
-  wrong group doesn't cost them the scan, unless the control was added or enabled after it began.
-- **Every group can be left.** Someone who only waits, or only steps, is back on the group itself
-  after `passes` passes at most, with nothing activated. The back switch does that at once. From the
-  outermost group, the scan ends.
-- **Reordering by usage never adds steps.** Someone who chooses each enabled control as often as
-  it's been used, each time in a new scan, takes no more turns than they would with `:by_position`.
-- **Reordering follows the `order` setting,** in a new scanner and after each `update`. With
-  `:by_usage`, every control stays in its group, and the most used item is first in each. With
-  `:by_position`, the layout isn't reordered. Making the layout's groups is only tested.
-- **A scan keeps its order** until it ends or you call `start`. `update` doesn't move the highlight.
-  A late press may go back to the scan before a restart, if their screens were found to be the same.
-- **A group with no enabled control is left at the next move** by the timer or `:next`. In any
-  other group, a dark item keeps its turn.
-- **A press within the grace period selects the item just left,** and a later one selects the item
-  that's lit. A late `:next` or `:back` acts on the item just left too. If the controls change after
-  the move, a late press can lose its item, but never selects one that was dark when its turn ended.
-  Quiet time never reaches into that grace period.
-- **A late press does the same after any number of restarts** of a screen that's found to be the
-  same, if no hold was under way. Comparing the screens is only tested. `stop`, or a start of
-  another screen, ends its grace.
-- **Nothing that begins in the grace of a `start` is taken for the item that it lit.** Unless it's
-  for the item just left, it's ignored whole, whatever ticks, ups, updates and changes of speed come
-  first. Presses count as soon as that grace period, and any that outlasted the start, is over.
-- **A press that's stamped before the last move** selects the item just left, if the timer made that
-  move and the press was made in that item's time. Otherwise it activates nothing.
-- **Each turn's deadline is the dwell after its start,** plus the first pause for a group's first
-  item or a group that was just left. That outlasts the grace period of the turn before. A turn
-  starts at the time that you passed, but never before the one that it follows. If it starts in
-  quiet time, the dwell is counted from the end of that, and a change of speed can put it off as
-  below. During a hold, the only deadline is the back hold's.
-- **A change of speed never moves the highlight or activates anything.** It keeps the group, the
-  pass, the other settings, and any grace period, hold or quiet time. The next press or up makes the
-  move that it would have made anyway. Passing the timing that's already in force changes nothing.
-- **After a change, the lit item gets a full turn at the new speed,** or with no timer, no deadline.
-  The turn is counted from the change, but never from before its own start, an earlier change, or
-  the end of quiet time or of a grace period. So presses count for the item all through that turn.
-  That goes for a scan that you start in the grace period of the change too.
-- **A hold that lasts the least hold makes the move that a single press at its down would have.** A
-  hold of select that lasts the back hold makes that of `:back`, whether or not the tick comes
-  first. If it moves the highlight or activates, its turn and the quiet time date from its up.
-- **One hold makes one move at most, from the item that it was aimed at,** whatever ticks, updates,
-  presses, changes of speed and other switches come during it. It activates only at its up, and only
-  that item, if it had been seen lit and is still enabled.
-- **A brush changes nothing,** as long as its up is passed before any later tick.
-- **Whatever begins in quiet time, or during a hold, is ignored whole.** So is a hold that's under
-  way when you call `start` or `stop` and hasn't backed out, a repeated down, and an up with no
-  down. A single press that moves the highlight or activates begins the quiet time, and nothing cuts
-  that short.
-- **A hold that has backed out outlasts `start` and `stop`.** There's no deadline until its up,
-  which activates nothing, and begins the quiet time and the lit item's turn.
-- **Only the select switch activates, and only a control that's enabled.** That ends the scan.
-- **Only a repeated id or a bad setting is refused,** and a refused `update` or `set_timing` changes
-  nothing. A timing is refused just when a new scanner would refuse it.
-
-The rules for the grace period and for holds leave out a turn, a grace period or a hold that runs to
-the end of the clock's range.
+The claims at the top of each call say more, such as what each deadline is. Indexes and arithmetic
+that aren't proved safe are checked at run time.
 
 ## What's only tested
-- That the groups have the shape that `layout` asks for: none for `:linear`, rows for `:rows`, and
-  at most n items at each level for `:groups(n)`.
-- Which controls share a row or a patch, their order by position, and that neither depends on
-  counts or on how you listed the controls. So it's only tested that new counts move no key under
-  `:by_position`.
-- That a group with an enabled control gets all of its `passes` before the highlight backs out.
-- That `start` finds two screens to be the same just when their ids, groups and order are.
-- That a scan which a press starts has no grace period.
-- Which `BadSetting` a refusal gives, and that `set_timing` gives the same one as a new scanner.
-- That the order from new counts is no worse than the one from earlier counts, and that items which
-  are used equally stay in order of position.
-- That `expected_steps()` is the mean that a person takes.
-- The order of the ids in a lit group.
-- That a press which is stamped before a move by a switch, or before `start`, leaves the highlight
-  where it is, unless it's for the item just left.
-- That a hold doesn't enter a group that was dark at its down, if the controls change during it, and
-  that it still selects its item if they change in some other way.
-- Whether a press that leaves the highlight where it is, such as a late `:next`, begins the quiet
-  time.
+- The layout is only tested. That's which controls share a row or a patch, their order by position,
+  the size of the groups, and that counts affect none of those.
+- So are the finer points of usage: that ties stay in order of position, that new counts give an
+  order no worse than the old one, and that `expected_steps()` is the mean that a person takes.
+- It's only tested that a group with an enabled control gets all of its `passes`, that a scan which
+  a press starts has no grace period, and that a hold doesn't enter a group that was dark at its
+  down.
+- So are the order of the ids in a lit group, which `BadSetting` a refusal gives, and any other rule
+  that no claim states.
 
-tests/model.tests compares every call's outcome with a plain model, and tests/person.tests tries the
-rules from a person's side. Both draw the screen, the settings, the timing, queued presses, holds,
-changes of speed, and controls that are added, removed or disabled during a scan. tests/holds.tests
-has examples of holds and quiet time, and tests/speed.tests of changing the speed.
-tests/restarts.tests has examples and drawn cases of starts by the caller, and tests/dark.tests of
-groups with nothing enabled.
+`stet test` runs the tests. tests/model.tests compares every call's outcome with a slow, plain
+model, and tests/person.tests tries the rules from a person's side. Both draw their screens,
+settings and events as tests/drawn.tests says. The other tests are mostly examples.
 
-Indexes and arithmetic that aren't proved safe are checked at run time.
+## Where the code is
+switchscan.stet has the public calls, and scanner/ has their private helpers. The modules in scan/
+each do one job. For instance, scan/timeline.stet decides whom a press is for and when a turn is
+counted from, and scan/plan.stet makes the groups and their order.
