@@ -48,8 +48,8 @@ fn press_after_move(
   scanner.press(pressed, switch).activated
 }
 
-// Whether a press that took the highlight from `found` to this cursor acted on the item at
-// `aim`. A change to the controls can take away what was seen there, but can never add to it.
+// Whether a press that took the highlight from `found` to this cursor acted on the item at `aim`.
+// A change to the controls can take away what was seen there, but can never add to it.
 spec fn is_press_on(
   aim: Cursor?,
   seen: Highlight,
