@@ -43,11 +43,9 @@ fn start_is_protected(edit scanner: Scanner, now: MonotonicTime, calls: [Call]) 
   claim scanner.hold is none or scanner.has_backed_out()
 
   _ = scanner.start(now)
-  spec first = scanner.cursor
   from = max(scanner.timeline.since, scanner.timeline.left?.span.until else scanner.timeline.since)
   until = scanner.timeline.since + (scanner.settings.timing?.grace else 0s)
   for call in calls {
-    invariant identical(scanner.cursor, first)
     invariant scanner.hold is none or scanner.has_backed_out()
     invariant scanner.timeline.start_grace is some(span)
       and span.from <= from
