@@ -37,8 +37,8 @@
 - A turn that a press or `start` begins dates from its stamp, but never from before the last move.
 
 ### Grace periods and late presses
-- A move by the timer begins a grace period, and so does a `start` that finds nothing to scan. A
-  move by a switch doesn't.
+- A move by the timer begins a grace period, and so does a `start`, even one that finds nothing to
+  scan. A move by a switch doesn't.
 - A grace period includes the moment of the move, but not its own end. It applies to every switch,
   and carries over backing out and the end of a scan. A press that takes effect ends it, and so does
   a `start` of another screen.
