@@ -18,7 +18,7 @@ fn Scanner.aimed_at(self, time: MonotonicTime) -> Cursor? {
 
 // Whether a press at this time is for an item that the person couldn't see. The timer asks this
 // as it leaves an item, and a hold as it goes down, since the controls may change afterward.
-fn Scanner.was_dark(self, time: MonotonicTime) -> Bool {
+inline fn Scanner.was_dark(self, time: MonotonicTime) -> Bool {
   match @timeline.target(time) {
     :lit_item => @cursor is some(cursor) and not @offers(cursor.item())
     :item_just_left(turn) => turn.was_dark
@@ -27,7 +27,7 @@ fn Scanner.was_dark(self, time: MonotonicTime) -> Bool {
 }
 
 // Whether the item that a press at this time is for was seen, and is still enabled.
-fn Scanner.can_select(self, time: MonotonicTime) -> Bool {
+inline fn Scanner.can_select(self, time: MonotonicTime) -> Bool {
   if @was_dark(time) { return false }
 
   // For the lit item, being seen and being enabled are the same.
