@@ -139,8 +139,9 @@ _ = scanner.set_timing(began + 1s, none)     // With no timer, it waits for a sw
   waits while a slider is being dragged.
 - It fails with the `BadSetting` that a new scanner would, and then nothing changes. The grace has
   to be less than the dwell, so a slider for the dwell may have to lower the grace too.
-- A grace period, a hold or a quiet time that's under way goes on as it was. The full turn is counted
-  from the end of that grace period or quiet time, even for a scan that you start in that period.
+- A grace period, a hold or a quiet time that's under way goes on as it was. The full turn is
+  counted from the end of that grace period or quiet time, even for a scan that you start in that
+  period.
 - With no timer, only `:next` steps the highlight, so don't offer that to someone with one switch.
 
 ## Time
